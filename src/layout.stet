@@ -1,0 +1,162 @@
+// The bytes of a matrix file. All numbers are little-endian.
+//
+//   header   one page: "CHOLESK1", the matrix's rows, a tile's side and a checksum
+//   records  one for each tile, row by row: its numbers, zeros, and a label that ends a page
+//   undo log only while tiles are being overwritten: copies of their old records
+//
+// A label holds the tile's place, its stamp, a checksum of its numbers and one of itself, so a
+// record means the same in the undo log as in its own place.
+must only panic explicitly
+
+import crc
+import ./blocks { Block }
+import ./progress { Stamp }
+import ./tiles { Index, Length, Shape, Tile, max_rows }
+
+// No two records share a page, so a write that a power cut tears can't hurt another tile.
+pub const page_size = 4096
+pub const label_size = 24
+pub const number_size = 8
+
+pub const signature = "CHOLESK1"
+
+pub fn numbers_size(shape: Shape) -> Size { shape.numbers_per_tile() * number_size }
+
+pub fn record_size(shape: Shape) -> Size {
+  claim result >= numbers_size(shape) + label_size and result % page_size == 0
+
+  (numbers_size(shape) + label_size).round_up(page_size)
+}
+
+// Returns where the record with this many before it begins.
+fn offset_after(shape: Shape, records: Size) -> Int {
+  require records <= shape.tile_count()
+
+  claim page_size <= result <= 1 << 61
+
+  spec tiles = shape.tiles_per_side()
+  prove tiles * shape.side <= 2 * max_rows
+  prove tiles * tiles * shape.numbers_per_tile() <= 4 * max_rows * max_rows
+  prove records <= tiles * tiles <= max_rows * max_rows
+  prove records * shape.numbers_per_tile() <= 4 * max_rows * max_rows
+  prove record_size(shape) <= number_size * shape.numbers_per_tile() + label_size + page_size
+  page_size + records * record_size(shape)
+}
+
+pub fn record_offset(shape: Shape, tile: Tile) -> Int {
+  require shape.has(tile)
+
+  offset_after(shape, tile.row * (tile.row + 1) / 2 + tile.column)
+}
+
+// This is also the size of a file that has no undo log.
+pub fn undo_offset(shape: Shape) -> Int { offset_after(shape, shape.tile_count()) }
+
+pub fn checksum(bytes: [u8], so_far: u32 = 0) -> u32 { crc.crc32c(so_far, bytes) }
+
+fn ends_with_checksum(bytes: [u8]) -> Bool {
+  bytes.size >= 4 and bytes.load_le32(bytes.size - 4) == checksum(bytes[..bytes.size - 4])
+}
+
+pub fn encode_header(shape: Shape) -> List<u8> {
+  var header = List.filled(page_size, u8(0))
+  header[..8].copy_from(signature)
+  header.store_le32(8, u32(shape.rows))
+  header.store_le32(12, u32(shape.side))
+  header.store_le32(page_size - 4, checksum(header[..page_size - 4]))
+  header
+}
+
+pub fn decode_header(header: [u8]) -> Shape? {
+  if header.size != page_size or not header.starts_with(signature) { return none }
+  if not ends_with_checksum(header) { return none }
+  (rows, side) = (try Length.of(header.load_le32(8)), try Length.of(header.load_le32(12)))
+  if side > rows { return none }
+  Shape { rows, side }
+}
+
+pub data Label { tile: Tile, stamp: Stamp, numbers_checksum: u32 }
+
+pub fn encode_label(label: Label) -> [u8; label_size] {
+  (kind, detail): (u32, Index) = match label.stamp {
+    :updated(count) => (0, count)
+    :finished => (1, 0)
+    :stuck(row) => (2, row)
+  }
+
+  var bytes = [u8(0); label_size]
+  bytes.store_le32(0, u32(label.tile.row))
+  bytes.store_le32(4, u32(label.tile.column))
+  bytes.store_le32(8, kind)
+  bytes.store_le32(12, u32(detail))
+  bytes.store_le32(16, label.numbers_checksum)
+  bytes.store_le32(20, checksum(bytes[..20]))
+  bytes
+}
+
+// Returns none if the label is damaged, or can't belong to a matrix of this shape.
+pub fn decode_label(shape: Shape, bytes: [u8]) -> Label? {
+  claim if result is some(label) { shape.has(label.tile) and label.stamp.suits(label.tile) }
+
+  if bytes.size != label_size or not ends_with_checksum(bytes) { return none }
+  (row, column) = (try Index.of(bytes.load_le32(0)), try Index.of(bytes.load_le32(4)))
+  if column > row { return none }
+  tile = Tile { row, column }
+  detail = try Index.of(bytes.load_le32(12))
+  stamp: Stamp = match bytes.load_le32(8) {
+    0 => :updated(detail)
+    1 => :finished
+    2 => :stuck(detail)
+    else => return none
+  }
+
+  if not shape.has(tile) or not stamp.suits(tile) { return none }
+  Label { tile, stamp, numbers_checksum: bytes.load_le32(16) }
+}
+
+pub fn encode_numbers(numbers: [F64], edit bytes: [u8]) {
+  require bytes.size == numbers.size * number_size
+
+  for at, number in numbers { bytes.store_le64(at * number_size, number.bits()) }
+}
+
+pub fn decode_numbers(bytes: [u8]) -> List<F64> {
+  require bytes.size % number_size == 0
+
+  bytes.load_le64s(bits => F64.from_bits(bits))
+}
+
+pub fn encode_record(shape: Shape, block: Block) -> List<u8> {
+  require block.numbers.size == shape.numbers_per_tile()
+
+  var record = List.filled(record_size(shape), u8(0))
+  encode_numbers(block.numbers, edit record[..numbers_size(shape)])
+  numbers_checksum = checksum(record[..numbers_size(shape)])
+  label = Label { tile: block.tile, stamp: block.stamp, numbers_checksum }
+  record[record.size - label_size..].copy_from(encode_label(label))
+  record
+}
+
+// Returns the record's label, if both it and the numbers are intact.
+pub fn check_record(shape: Shape, record: [u8]) -> Label? {
+  if record.size != record_size(shape) { return none }
+  label = try decode_label(shape, record[record.size - label_size..])
+  if checksum(record[..numbers_size(shape)]) != label.numbers_checksum { return none }
+  label
+}
+
+// Two tiles never share a byte of the file, and none overlaps the header or the undo log.
+pub proof fn records_are_apart(shape: Shape, first: Tile, second: Tile) {
+  require shape.has(first), shape.has(second)
+  require first.row < second.row or (first.row == second.row and first.column < second.column)
+  claim page_size <= record_offset(shape, first)
+  claim record_offset(shape, first) + record_size(shape) <= record_offset(shape, second)
+  claim record_offset(shape, second) + record_size(shape) <= undo_offset(shape)
+}
+
+pub proof fn header_reads_back(shape: Shape) { claim decode_header(encode_header(shape)) == shape }
+
+pub proof fn label_reads_back(shape: Shape, label: Label) {
+  require shape.has(label.tile), label.stamp.suits(label.tile)
+  claim decode_label(shape, encode_label(label)) == label
+}
