@@ -126,6 +126,13 @@ pub fn decode_numbers(bytes: [u8]) -> List<F64> {
   bytes.load_le64s(bits => F64.from_bits(bits))
 }
 
+// Returns what follows the numbers in a record.
+pub fn encode_record_end(shape: Shape, label: Label) -> List<u8> {
+  var end = List.filled(record_size(shape) - numbers_size(shape) - label_size, u8(0))
+  end.extend(encode_label(label))
+  end
+}
+
 pub fn encode_record(shape: Shape, block: Block) -> List<u8> {
   require block.numbers.size == shape.numbers_per_tile()
 
@@ -133,7 +140,7 @@ pub fn encode_record(shape: Shape, block: Block) -> List<u8> {
   encode_numbers(block.numbers, edit record[..numbers_size(shape)])
   numbers_checksum = checksum(record[..numbers_size(shape)])
   label = Label { tile: block.tile, stamp: block.stamp, numbers_checksum }
-  record[record.size - label_size..].copy_from(encode_label(label))
+  record[numbers_size(shape)..].copy_from(encode_record_end(shape, label))
   record
 }
 

@@ -1,0 +1,82 @@
+// Makes a matrix file, a row at a time. The file appears whole or not at all, and never in place
+// of another.
+import io
+import system
+import ./layout { Label }
+import ./tiles { Index, Shape, Tile }
+
+// `row_of` is called for each row in turn, and returns its numbers up to and including the
+// diagonal.
+pub fn create<E>(path: Path, shape: Shape, row_of: fn(Index) -> List<F64> fails E | io.Error)
+    fails E | io.Error {
+  save_new_file(path, file => {
+    file.write_at(0, layout.encode_header(shape))
+    for tile_row in 0..shape.tiles_per_side() { write_tile_row(file, shape, tile_row, row_of) }
+  })
+}
+
+// A whole row of tiles may not fit in memory, so each row of the matrix goes straight to the disk,
+// in one piece for each tile. Padding is written too, so that overwriting a tile needs no new
+// space.
+fn write_tile_row<E>(
+  file: io.File,
+  shape: Shape,
+  tile_row: Index,
+  row_of: fn(Index) -> List<F64> fails E | io.Error,
+) fails E | io.Error {
+  tiles = List.filled_by(tile_row + 1, column => Tile { row: tile_row, column })
+  piece_size = shape.side * layout.number_size
+  var checksums = List.filled(tiles.size, u32(0)), piece = List.filled(piece_size, u8(0))
+  for line in 0..shape.side {
+    row = tile_row * shape.side + line
+    var numbers = if row < shape.rows { row_of(row) } else { [] }
+    numbers.grow_to(tiles.size * shape.side, 0.0)
+    for column, tile in tiles {
+      layout.encode_numbers(numbers[column * shape.side..][..shape.side], edit piece)
+      checksums[column] = layout.checksum(piece, checksums[column])
+      file.write_at(layout.record_offset(shape, tile) + line * piece_size, piece)
+    }
+  }
+
+  for column, tile in tiles {
+    label = Label { tile, stamp: :updated(0), numbers_checksum: checksums[column] }
+    file.write_at(
+      layout.record_offset(shape, tile) + layout.numbers_size(shape),
+      layout.encode_record_end(shape, label),
+    )
+  }
+}
+
+// This is `io.save_new` for a file that's too large for memory, and is written out of order.
+fn save_new_file<E>(path: Path, fill: fn(io.File) fails E | io.Error) fails E | io.Error {
+  // Publishing checks this again, but the user shouldn't have to wait until then.
+  if io.exists(path) { fail io.error(path, :exists) }
+
+  folder = match take Disk.open_to_change(:path(path)) {
+    :ok(handle) => handle
+    :failed(reason) => fail io.error(path, reason)
+  }
+
+  (before, after) = path.display().cut_last('/')
+  name = system.raw_name_bytes(after else before)
+  draft = match take Disk.draft(folder, name, :nothing, none) {
+    :ok(handle) => io.File.of(handle, path.display())
+    :failed(reason) => fail io.error(path, reason)
+  }
+
+  {
+    fill(draft)
+    draft.sync()
+    match Disk.publish(draft.handle, false, true) {
+      :done => {}
+      :failed(reason) => fail io.error(path, reason)
+      else => fail io.error(path, :other)
+    }
+  } catch failure {
+    // If this fails too, the next attempt removes the draft.
+    _ = Disk.unlink(draft.handle)
+    fail failure
+  }
+
+  io.sync_parent(path)
+}
