@@ -1,0 +1,100 @@
+// Turns a square table of numbers, separated by commas, into a matrix file.
+import io
+import splitmix
+import ./new_file
+import ./tiles { Length, Shape, max_rows }
+
+// Rows and columns count from 1, and blank lines don't count.
+pub type BadTable =
+  | empty
+  | too_wide
+  | not_a_number(row: Int, column: Int)
+  | wrong_width(row: Int, found: Int, expected: Int)
+  | too_few_rows(found: Int, expected: Int)
+  | too_many_rows(expected: Int)
+  | not_symmetric(row: Int)
+
+pub BadTable is Shown {
+  fn text(self) -> LogLine {
+    match self {
+      :empty => "the table is empty"
+      :too_wide => "the table has more than {max_rows} columns"
+      :not_a_number(row, column) => "row {row}, column {column} isn't a finite number"
+      :wrong_width(row, found, expected) => "row {row} has a width of {found}, and not {expected}"
+      :too_few_rows(found, expected) => "the table ends after row {found} of {expected}"
+      :too_many_rows(expected) => "the table goes on after row {expected}, so it isn't square"
+      :not_symmetric(row) => "row {row} differs from column {row} (--lower uses just the rows)"
+    }
+  }
+}
+
+// Checks that each row matches its column, without keeping the table: it has a running hash of
+// the part of each column that's above the diagonal.
+type Symmetry { column_hashes: List<u64> }
+
+// Each step is one to one, so a single number that differs always changes the final hash.
+fn extend_hash(hash: u64, number: F64) -> u64 {
+  unsigned_zero = if number == 0.0 { 0.0 } else { number }
+  splitmix.mix((hash +% splitmix.increment) ^ unsigned_zero.bits())
+}
+
+fn Symmetry.check(edit self, row: Size, numbers: [F64]) {
+  var row_hash = u64(0)
+  for number in numbers[..row] { row_hash = extend_hash(row_hash, number) }
+  if row_hash != @column_hashes[row] { fail BadTable.not_symmetric(row + 1) }
+
+  for column in row + 1..numbers.size {
+    @column_hashes[column] = extend_hash(@column_hashes[column], numbers[column])
+  }
+}
+
+fn next_line(edit input: io.Reader) -> List<u8>? {
+  while input.read_line() is some(line) {
+    if not line.trim().is_empty() { return line }
+  }
+
+  none
+}
+
+fn width_of(line: [u8]) -> Int { line.count(byte => byte == ',') + 1 }
+
+// Returns the line's first `count` numbers.
+fn parse_numbers(line: [u8], row: Size, count: Size) -> List<F64> {
+  var numbers = List<F64>()
+  for cell in line.split(',') {
+    if numbers.size == count { break }
+    if cell.trim().to_float() is some(number) and number.is_finite() {
+      numbers.push(number)
+    } else {
+      fail BadTable.not_a_number(row + 1, numbers.size + 1)
+    }
+  }
+
+  numbers
+}
+
+// With `is_lower_only`, the cells above the diagonal may hold anything.
+pub fn import_table(take input: io.Reader, path: Path, side: Length, is_lower_only: Bool) -> Shape {
+  var line = next_line(edit input) else fail BadTable.empty
+  rows = Length.of(width_of(line)) else fail BadTable.too_wide
+  shape = Shape { rows, side: min(side, rows) }
+
+  var symmetry = Symmetry { column_hashes: List.filled(rows, u64(0)) }
+  new_file.create(path, shape, row => {
+    if width_of(line) != rows { fail BadTable.wrong_width(row + 1, width_of(line), rows) }
+    var numbers = parse_numbers(line, row, if is_lower_only { row + 1 } else { rows })
+    if not is_lower_only { symmetry.check(row, numbers) }
+
+    // Reading ahead finds a surplus row while the file can still be abandoned.
+    match take next_line(edit input) {
+      some(_) if row + 1 == rows => fail BadTable.too_many_rows(rows)
+      some(following) => line = following
+      none => if row + 1 < rows { fail BadTable.too_few_rows(row + 1, rows) }
+    }
+
+    numbers.truncate(row + 1)
+    numbers
+  })
+
+  shape
+}
