@@ -1,0 +1,39 @@
+import ./blocks { Block }
+import ./progress { Stamp }
+import ./tiles { Shape }
+
+fn tile(row: Int, column: Int) -> Tile { Tile { row, column } }
+
+// Only the first of four columns is finished, so each other tile is ready for its first update.
+fn choice_with(held: [Tile]) -> Operation? {
+  progress = Progress.load(4, place => if place.column == 0 { :finished } else { Stamp.updated(0) })
+  var cache = Cache(Shape { rows: 4, side: 1 }, 8)
+  for place in held { cache.add(Block(place, progress.stamps.at(place), [1.0])) }
+  next_operation(progress, cache)
+}
+
+test "an operation whose tiles are all in memory goes first" {
+  expect choice_with([tile(3, 2), tile(3, 0), tile(2, 0)])?.target == tile(3, 2)
+}
+
+test "one read beats two, though it's later in the matrix" {
+  expect choice_with([tile(3, 0)])?.target == tile(3, 3)
+}
+
+test "a tile that's used twice is read once" {
+  expect choice_with([tile(3, 2)])?.target == tile(1, 1)
+  expect choice_with([])?.target == tile(1, 1)
+}
+
+test "an operation that isn't ready is passed over, though its tiles are in memory" {
+  var cache = Cache(Shape { rows: 2, side: 1 }, 3)
+  for place in [tile(1, 0), tile(1, 1)] { cache.add(Block(place, :updated(0), [1.0])) }
+  expect next_operation(Progress.untouched(2), cache)?.target == tile(0, 0)
+}
+
+test group_side {
+  3   => 1
+  10  => 2
+  28  => 4
+  120 => 9
+}
