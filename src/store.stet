@@ -1,8 +1,15 @@
 // An open matrix file. Whatever is read from it is checked against its checksums.
+//
+// Tiles are overwritten in batches, and each of a batch's three steps ends with a sync:
+//   1. Copy the tiles' old records to the undo log, at the end of the file.
+//   2. Write their new records in place.
+//   3. Cut the undo log off.
+// After a crash, every intact record in the log is put back. One that isn't intact was still being
+// written, so its tile hadn't been touched.
 import io
 import ./blocks { Block }
 import ./layout { Label }
-import ./progress { Progress }
+import ./progress { Progress, Stamp }
 import ./tiles { Shape, Tile }
 
 pub type Damaged = bad_header | cut_short | bad_tile(Tile)
@@ -26,6 +33,15 @@ pub fn open_to_read(path: Path) -> Store {
   Store.of(file)
 }
 
+// Takes the file for this process alone, and undoes a batch that an earlier run didn't complete.
+pub fn open_to_edit(path: Path) -> Store {
+  file = io.open_to_write(path, create: false)
+  file.lock(wait: 0s)
+  store = Store.of(file)
+  store.roll_back()
+  store
+}
+
 fn Store.of(take file: io.File) -> Store {
   header = file.read_exact(0, layout.page_size) else fail Damaged.bad_header
   shape = layout.decode_header(header) else fail Damaged.bad_header
@@ -37,9 +53,13 @@ fn Store.bytes_at(self, offset: Int, size: Size) -> List<u8> {
   @file.read_exact(offset, size) else fail Damaged.cut_short
 }
 
-// Reads every tile's stamp, but none of the numbers.
+// Reads every tile's stamp. A tile that's in the undo log has the stamp that it will go back to.
 pub fn Store.progress(self) -> Progress {
+  var undone = Map<Tile, Stamp>()
+  @each_undo_record((label, _) => { undone[label.tile] = label.stamp })
+
   Progress.load(@shape.tiles_per_side(), tile => {
+    if undone.get(tile) is some(stamp) { return stamp }
     end = layout.record_offset(@shape, tile) + layout.record_size(@shape)
     bytes = @bytes_at(end - layout.label_size, layout.label_size)
     label_of(tile, layout.decode_label(@shape, bytes)).stamp
@@ -61,4 +81,65 @@ fn Store.read_record(self, tile: Tile) -> (Label, List<u8>) {
 // A record that's intact but in another tile's place is damage too.
 fn label_of(tile: Tile, found: Label?) -> Label {
   if found is some(label) and label.tile == tile { label } else { fail Damaged.bad_tile(tile) }
+}
+
+// Replaces these tiles in the file. After a failure, the store has to be opened again.
+pub fn Store.overwrite(self, blocks: [read Block]) {
+  // A tile is only overwritten once its old record is in the undo log, and the log is synced.
+  claim before Store.write_in_place(_, tile, _) {
+    Store.copy_to_undo_log(tile: tile) returned _
+      and after Store.copy_to_undo_log(_, _, _) returned _ { io.File.sync returned _ }
+  }
+
+  // The log is kept until the new records are synced.
+  claim before Store.drop_undo_log(_) {
+    after Store.write_in_place(_, _, _) returned _ { io.File.sync returned _ }
+  }
+
+  for position, block in blocks { @copy_to_undo_log(block.tile, position) }
+  @file.sync()
+
+  for block in blocks {
+    @write_in_place(block.tile, layout.encode_record(@shape, block))
+  }
+
+  @file.sync()
+
+  @drop_undo_log()
+}
+
+// This takes every step even if the file looks right. A run that ended with a failed sync leaves
+// bytes that read back, but that aren't on the disk until they're written again.
+fn Store.roll_back(self) {
+  claim before Store.drop_undo_log(_) {
+    after Store.write_in_place(_, _, _) returned _ { io.File.sync returned _ }
+  }
+
+  @file.sync()  // The run that wrote the log may have been killed before it could sync.
+  @each_undo_record((label, record) => @write_in_place(label.tile, record))
+  @file.sync()
+  @drop_undo_log()
+}
+
+fn Store.copy_to_undo_log(self, tile: Tile, position: Size) {
+  (_, record) = @read_record(tile)
+  @file.write_at(layout.undo_offset(@shape) + position * record.size, record)
+}
+
+fn Store.write_in_place(self, tile: Tile, record: [u8]) {
+  @file.write_at(layout.record_offset(@shape, tile), record)
+}
+
+fn Store.drop_undo_log(self) {
+  @file.resize(layout.undo_offset(@shape))
+  @file.sync()
+}
+
+fn Store.each_undo_record(self, visit: fn(Label, [u8]) fails io.Error) {
+  size = layout.record_size(@shape)
+  var offset = layout.undo_offset(@shape)
+  while @file.read_exact(offset, size) is some(record) {
+    if layout.check_record(@shape, record) is some(label) { visit(label, record) }
+    offset += size
+  }
 }

@@ -55,3 +55,67 @@ test "a file that's cut short is refused" {
   Fs.files["m"].truncate(100)
   expect open_to_read("m") fails Damaged.bad_header
 }
+
+fn overwrite_two() {
+  (first, second) = (Block(below, :finished, [1.0; 4]), Block(last, :updated(1), [2.0; 4]))
+  open_to_edit("m").overwrite([first, second])
+}
+
+test "overwriting changes the tiles and their stamps, and leaves no undo log" {
+  create_sample()
+  overwrite_two()
+  store = open_to_read("m")
+  expect store.read_block(below) == Block(below, :finished, [1.0; 4])
+  expect store.read_block(last) == Block(last, :updated(1), [2.0; 4])
+  expect Fs.files["m"].size == 4 * 4096
+}
+
+test "wherever the power fails, a batch is all there or not there at all" {
+  create_sample()
+  before = copy Fs.files["m"]
+  overwrite_two()
+  after = copy Fs.files["m"]
+  io.remove("m")
+  create_sample()
+
+  changes = each(0..16)
+  Disk.power_loss_after = changes
+  var is_acknowledged = true
+  overwrite_two() catch _ { is_acknowledged = false }
+  if changes == 15 { expect is_acknowledged }  // So no step was left out.
+  Disk.restart(each(0..10))
+
+  foreseen = open_to_read("m").progress().outcome()
+  expect open_to_edit("m").progress().outcome() == foreseen
+  expect Fs.files["m"] == after or (Fs.files["m"] == before and not is_acknowledged)
+}
+
+test "a torn tile is restored from the undo log, and a torn copy in the log is ignored" {
+  create_sample()
+  intact = copy Fs.files["m"]
+  edit bytes = Fs.files["m"]
+  bytes.extend(intact[2 * 4096..])
+  bytes[2 * 4096..3 * 4096].fill(7)
+  bytes[5 * 4096] ^= 1
+
+  expect open_to_read("m").progress().outcome() == :unfinished(0, 4)
+  _ = open_to_edit("m")
+  expect Fs.files["m"] == intact
+}
+
+test "with no room for the undo log, no tile is touched" {
+  create_sample()
+  intact = copy Fs.files["m"]
+  Fs.free_bytes = 5000
+  expect overwrite_two() fails io.Error { reason: :full, .. }
+  expect Fs.files["m"][..intact.size] == intact
+}
+
+test "nobody else can open a file that's being edited" {
+  create_sample()
+  editor = open_to_edit("m")
+  expect open_to_edit("m") fails io.Error { reason: :busy, .. }
+  expect open_to_read("m") fails io.Error { reason: :busy, .. }
+  _ = take editor
+  expect open_to_read("m") succeeds
+}
