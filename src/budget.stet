@@ -1,0 +1,55 @@
+// How much memory and spare disk a run may use.
+import ./cache { Capacity, min_capacity }
+import ./layout
+import ./tiles { Shape }
+
+// What's kept about every tile of the matrix, and about each one in memory, rounded well up.
+const bytes_per_stamp = 32
+const bytes_per_entry = 512
+
+// Reading, writing and updating a tile each need a buffer of its size, and never more than two.
+const buffers = 2
+
+// Larger batches would save few syncs, and lose more work in a crash.
+const max_batch = 64
+
+fn fixed_bytes(shape: Shape) -> Int {
+  shape.tile_count() * bytes_per_stamp + buffers * layout.record_size(shape)
+}
+
+fn bytes_per_held_tile(shape: Shape) -> Int { layout.numbers_size(shape) + bytes_per_entry }
+
+pub fn least_memory(shape: Shape) -> Int {
+  fixed_bytes(shape) + min_capacity * bytes_per_held_tile(shape)
+}
+
+// Returns how many tiles a run can hold in `memory` bytes, or none if that's too few to work with.
+pub fn capacity_for(shape: Shape, memory: Size) -> Capacity? {
+  claim (result is none) == (memory < least_memory(shape))
+  claim if result is some(tiles) {
+    tiles * bytes_per_held_tile(shape) + fixed_bytes(shape) <= memory
+  }
+
+  if memory < least_memory(shape) { return none }
+  (memory - fixed_bytes(shape)) / bytes_per_held_tile(shape)
+}
+
+// Returns the most tiles to overwrite at once, which is the most that the undo log holds. Even with
+// memory for the whole matrix, the log mustn't become a second copy of it.
+pub fn batch_limit(shape: Shape) -> Size {
+  claim 1 <= result <= 64
+  claim result == 1 or 8 * result <= shape.tile_count()
+
+  (shape.tile_count() / 8).clamp(1, max_batch)
+}
+
+test "64 MiB holds 125 tiles of the usual size" {
+  expect capacity_for(Shape { rows: 10_000, side: 256 }, 64 << 20) == 125
+}
+
+test "the least memory holds three tiles" (shape: Shape) {
+  if Size.of(least_memory(shape)) is some(least) {
+    expect capacity_for(shape, least) == 3
+    expect capacity_for(shape, least - 1) is none
+  }
+}
