@@ -1,7 +1,11 @@
 // The command that drives the engine. README.md lists its exit codes.
 import cli
 import io
+import settings
+import ./budget
+import ./csv_export
 import ./csv_import { BadTable }
+import ./engine { Event }
 import ./progress { Outcome }
 import ./store { Damaged }
 import ./tiles { Length }
@@ -9,16 +13,39 @@ import ./tiles { Length }
 // Overwrites a symmetric matrix on disk with its Cholesky factor, and resumes after a kill.
 type Command =
   | import_table(csv: cli.FileOrDash, matrix: cli.File, Import)  // make a matrix file from CSV
+  | factor(matrix: cli.File, Factor)  // factor it in place, or go on from where a run stopped
   | status(matrix: cli.File)  // say how far the factoring has come
+  | export_factor(matrix: cli.File)  // print the factor as CSV
 
 data Import {
   tile: Length = 256,  // rows in a tile
   lower: Bool,         // ignore the cells above the diagonal
 }
 
-Command is cli.Cli { import_table as "import" }
-Import is cli.Cli { tile as "--tile ROWS" }
+data Factor {
+  memory: Memory = Memory { bytes: 64 << 20 },  // the memory allowance, such as 500K, 64M or 2G
+  trace: Bool,  // print each operation, and each tile that's read, saved or dropped
+}
 
+data Memory { bytes: Size }
+
+Command is cli.Cli { import_table as "import", export_factor as "export" }
+Import is cli.Cli { tile as "--tile ROWS" }
+Factor is cli.Cli { memory as "--memory SIZE" }
+
+Memory is Shown {
+  fn text(self) -> Text { "{@bytes}" }
+}
+
+Memory is FromText {
+  misfit = "must be a size, such as 64M"
+
+  fn read(text: Str) -> Memory? {
+    Memory { bytes: try Size.of(try settings.SizeBase.binary.parse_size(text)) }
+  }
+}
+
+const exit_impossible: u8 = 1
 const exit_refused: u8 = 2
 const exit_file_error: u8 = 3
 const exit_damaged: u8 = 4
@@ -31,20 +58,67 @@ fn describe(outcome: Outcome) -> LogLine {
   }
 }
 
+fn trace_line(event: Event) -> LogLine {
+  match event {
+    :read_in(tile) => "read {tile}"
+    :ran(operation) if operation.is_last() => "finish {operation.target}"
+    :ran(operation) => "update {operation.target} from column {operation.step + 1}"
+    :saved(tile) => "save {tile}"
+    :dropped(tile) => "drop {tile}"
+  }
+}
+
+fn run_import(csv: Path?, matrix: Path, options: Import) -> u8 {
+  shape = csv_import.import_table(io.reader_or_stdin(csv), matrix, options.tile, options.lower)
+  Console.print("imported {shape.rows} by {shape.rows}, in tiles of {shape.side} by {shape.side}")
+  0
+}
+
+fn run_factor(matrix: Path, options: Factor) -> u8 {
+  opened = store.open_to_edit(matrix)
+  capacity = budget.capacity_for(opened.shape, options.memory.bytes) else {
+    least_kib = budget.least_memory(opened.shape).ceil_div(1024)
+    return io.report(exit_refused, "cholesky: this file needs --memory {least_kib}K or more")
+  }
+
+  outcome = engine.factor(opened, capacity, event => {
+    if options.trace { Console.line(trace_line(event)) }
+  })
+
+  Console.line(describe(outcome))
+  match outcome {
+    :factored => 0
+    :impossible(_) => exit_impossible
+    :unfinished(_, _) => panic("the engine only stops when nothing is ready")
+  }
+}
+
+fn run_status(matrix: Path) -> u8 {
+  Console.line(describe(store.open_to_read(matrix).progress().outcome()))
+  0
+}
+
+fn run_export(matrix: Path) -> u8 {
+  // Nothing is printed from a file that's only partly factored.
+  claim before csv_export.export_factor(_, _) { last progress.Progress.outcome returned :factored }
+
+  opened = store.open_to_read(matrix)
+  outcome = opened.progress().outcome()
+  match outcome {
+    :factored => io.with_stdout(print => csv_export.export_factor(opened, print))
+    :impossible(_) => return io.report(exit_impossible, "cholesky: {describe(outcome)}")
+    :unfinished(_, _) => return io.report(exit_refused, "cholesky: {describe(outcome)}")
+  }
+
+  0
+}
+
 fn run(command: Command) -> u8 {
   match command {
-    :import_table(csv, matrix, options) => {
-      input = io.reader_or_stdin(csv.path())
-      shape = csv_import.import_table(input, matrix.path(), options.tile, options.lower)
-      Console.print(
-        "imported {shape.rows} by {shape.rows}, in tiles of {shape.side} by {shape.side}"
-      )
-      0
-    }
-    :status(matrix) => {
-      Console.line(describe(store.open_to_read(matrix.path()).progress().outcome()))
-      0
-    }
+    :import_table(csv, matrix, options) => run_import(csv.path(), matrix.path(), options)
+    :factor(matrix, options) => run_factor(matrix.path(), options)
+    :status(matrix) => run_status(matrix.path())
+    :export_factor(matrix) => run_export(matrix.path())
   }
 }
 

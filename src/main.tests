@@ -1,5 +1,7 @@
 // These tests run the real main on a simulated machine.
-import server/scenarios { CommandResult, check_all_or_nothing, read_file_bytes, run_command }
+import server/scenarios {
+  CommandResult, check_all_or_nothing, read_file_bytes, run_command, write_file,
+}
 
 const small_table = "4,2,-2\n2,10,2\n-2,2,6\n"
 
@@ -64,4 +66,90 @@ test "a wrong file is refused, and left alone" with scenarios {
 
 test "whatever fails, an import makes the whole file or none" with scenarios {
   with_tool(() => check_all_or_nothing("import small.csv m --tile 2"))
+}
+
+test "a table is factored and exported, whatever the size of its tiles" with scenarios {
+  with_tool(() => {
+    _ = run_command("import small.csv m --tile {each(1, 2, 3, 256)}")
+    expect run_command("factor m") == printed("factored")
+    expect run_command("status m") == printed("factored")
+    expect run_command("export m") == printed("2,0,0\n1,3,0\n-1,1,2")
+
+    // Factoring it again doesn't factor the factor.
+    expect run_command("factor m --trace") == printed("factored")
+  })
+}
+
+test "exported numbers read back exactly" with scenarios {
+  with_tool(() => {
+    _ = run_command("import - m", input: "2,1e-300\n1e-300,1e300\n")
+    _ = run_command("factor m")
+    cells = run_command("export m").stdout.trim().replace("\n", ",")
+    expect cells.split(',').filter_map(cell => cell.to_float())
+      == [F64(2).sqrt(), 0.0, 1e-300 / F64(2).sqrt(), F64(1e300).sqrt()]
+  })
+}
+
+test "correlations that contradict each other are impossible at their row" with scenarios {
+  message = "impossible at row 3: the matrix isn't positive definite"
+  with_tool(() => {
+    table = "1,0.9,0.9,0\n0.9,1,-0.9,0\n0.9,-0.9,1,0\n0,0,0,1\n"
+    _ = run_command("import - m --tile {each(1, 2, 3, 4)}", input: table)
+    expect run_command("factor m") == CommandResult { exit_code: 1, stdout: "{message}\n" }
+    expect run_command("status m") == printed(message)
+    expect run_command("export m") == failed(1, message)
+  })
+}
+
+test "a matrix that isn't factored yet isn't exported" with scenarios {
+  with_tool(() => {
+    _ = run_command("import small.csv m --tile 2")
+    expect run_command("export m") == failed(2, "unfinished: 0 of 4 operations done")
+  })
+}
+
+test "an allowance that's too small is refused, with the least that would do" with scenarios {
+  with_tool(() => {
+    _ = run_command("import small.csv m --tile 1")
+    expect run_command("factor m --memory 9K") == failed(2, "this file needs --memory 10K or more")
+    expect run_command("factor m --memory lots").exit_code == 2
+    expect run_command("factor m --memory 10K") == printed("factored")
+  })
+}
+
+test "a trace shows each step" with scenarios {
+  with_tool(() => {
+    _ = run_command("import small.csv m --tile 2")
+    expect run_command("factor m --trace") == printed("""
+      read (1,1)
+      finish (1,1)
+      save (1,1)
+      read (2,1)
+      finish (2,1)
+      save (2,1)
+      read (2,2)
+      update (2,2) from column 1
+      finish (2,2)
+      save (2,2)
+      factored
+      """)
+  })
+}
+
+fn flip_bit(path: Str, offset: Size) {
+  var bytes = read_file_bytes(path) else panic("the file was imported")
+  bytes[offset] ^= 1
+  write_file(path, bytes)
+}
+
+test "a damaged tile is neither factored nor exported" with scenarios {
+  with_tool(() => {
+    for path in ["before", "after"] { _ = run_command("import small.csv {path} --tile 2") }
+    _ = run_command("factor after")
+    for path in ["before", "after"] { flip_bit(path, 2 * 4096) }
+
+    expect run_command("factor before") == failed(4, "tile (2,1) is damaged")
+    expect run_command("export after")
+      == CommandResult { ..failed(4, "tile (2,1) is damaged"), stdout: "2,0,0\n1,3,0\n" }
+  })
 }

@@ -73,6 +73,25 @@ pub fn Store.read_block(self, tile: Tile) -> Block {
   Block(tile, label.stamp, layout.decode_numbers(record[..layout.numbers_size(@shape)]))
 }
 
+// Passes on each row of the matrix, up to and including the diagonal. A whole row of tiles may not
+// fit in memory, so its tiles are checked one at a time, and then read again in pieces.
+pub fn Store.each_row<E>(self, visit: fn([F64]) fails E) fails E | io.Error | Damaged {
+  piece_size = @shape.side * layout.number_size
+  for tile_row in 0..@shape.tiles_per_side() {
+    tiles = List.filled_by(tile_row + 1, column => Tile { row: tile_row, column })
+    for tile in tiles { _ = @read_record(tile) }
+
+    for line in 0..@shape.rows_in(tiles[0]) {
+      numbers = tiles.flat_map(tile => {
+        offset = layout.record_offset(@shape, tile) + line * piece_size
+        layout.decode_numbers(@bytes_at(offset, piece_size))
+      })
+
+      visit(numbers[..@shape.first_row(tiles[0]) + line + 1])
+    }
+  }
+}
+
 fn Store.read_record(self, tile: Tile) -> (Label, List<u8>) {
   record = @bytes_at(layout.record_offset(@shape, tile), layout.record_size(@shape))
   (label_of(tile, layout.check_record(@shape, record)), record)

@@ -23,3 +23,9 @@ expect 0 'unfinished: 0 of 4 operations done' status tables/m
 printf '1,2\n3,4\n' |
   expect 2 'cholesky: row 2 differs from column 2 (--lower uses just the rows)' import - tables/bad
 test "$(ls -A tables)" = m
+
+expect 0 factored factor tables/m
+expect 0 "$(printf '2,0,0\n1,3,0\n-1,1,2')" export tables/m
+
+printf '1,1\n1,1\n' | expect 0 'imported 2 by 2, in tiles of 2 by 2' import - singular
+expect 1 "impossible at row 2: the matrix isn't positive definite" factor singular
