@@ -1,0 +1,129 @@
+// These tests interrupt the real main on a simulated machine, and compare the file with that of a
+// run that nothing disturbed.
+import sim
+import tasks
+import server/scenarios { check_concurrent, kill, power_loss, read_file_bytes, run_command }
+import ./main
+import ./textbook
+
+table Case     | rows: Size | side: Int | memory: Str | bad_row: Size? | exit_code: Int {
+  // A record takes two pages, so a write of one can tear.
+  large_tiles  | 46         | 23        | "1M"        | none           | 0
+  // Only three tiles fit, so tiles are saved between their updates.
+  tight_memory | 4          | 1         | "10K"       | none           | 0
+  // There are enough tiles for batches of two.
+  batches      | 6          | 1         | "14K"       | none           | 0
+  impossible   | 4          | 1         | "10K"       | 2              | 1
+}
+
+fn Case.csv(self) -> Text {
+  var matrix = textbook.correlations(@rows, 1)
+  if @bad_row is some(row) { matrix[row][row] = 0.0 }
+  matrix.map(row => row.map(number => "{number}").join(",")).join("\n")
+}
+
+// Runs a scene in which "m" is still to be factored, and "undisturbed" has been.
+fn with_matrix(case: Case, scene: fn()) {
+  scenarios.run(main.main, autostart: false, files: [("m.csv", case.csv())], () => {
+    for path in ["m", "undisturbed"] {
+      expect run_command("import m.csv {path} --tile {case.side}").exit_code == 0
+    }
+
+    expect run_command("factor undisturbed").exit_code == case.exit_code
+    scene()
+  })
+}
+
+fn expect_same_bytes() {
+  expect read_file_bytes("m") == read_file_bytes("undisturbed")
+}
+
+fn check_interrupted(case: Case) {
+  with_matrix(case, () => {
+    command = "factor m --memory {case.memory}"
+    _ = simulate(() => run_command(command))
+
+    // Before it's resumed, the file gives the right answer, or says that it has none yet.
+    exported = run_command("export m")
+    if exported.stderr.starts_with("cholesky: unfinished") {
+      expect exported.exit_code == 2 and exported.stdout == ""
+    } else {
+      expect exported == run_command("export undisturbed")
+    }
+
+    expect run_command(command).exit_code == case.exit_code
+    power_loss()
+    expect_same_bytes()
+  })
+}
+
+test "whatever fails, large tiles end with the same bytes" with scenarios {
+  check_interrupted(:large_tiles)
+}
+
+test "whatever fails, tiles that are saved between updates end with the same bytes" with scenarios {
+  check_interrupted(:tight_memory)
+}
+
+test "whatever fails, tiles that are saved in batches end with the same bytes" with scenarios {
+  check_interrupted(:batches)
+}
+
+test "whatever fails, a matrix that has no factor ends with the same bytes" with scenarios {
+  check_interrupted(:impossible)
+}
+
+type Crash = kill | power_loss
+data Interruption { crash: Crash, at_file_operation: u8, has_more_memory: Bool }
+type Interruptions = List<Interruption> where it.size <= 8
+
+test "one interruption after another, even in a recovery, gives the same bytes" (
+  case: Case,
+  interruptions: Interruptions,
+) with scenarios {
+  with_matrix(case, () => {
+    for interruption in interruptions {
+      memory = if interruption.has_more_memory { "1M" } else { case.memory }
+      _ = sim.pause_at_file_operation(
+        1 + Int(interruption.at_file_operation),
+        1m,
+        () => run_command("factor m --memory {memory}"),
+        _ => match interruption.crash {
+          :kill => kill()
+          :power_loss => power_loss()
+        },
+      )
+    }
+
+    expect run_command("factor m").exit_code == case.exit_code
+    expect_same_bytes()
+  })
+}
+
+test "three runs at once take turns or are refused" with scenarios {
+  with_matrix(:tight_memory, () => {
+    results =
+      simulate(only: [], () => tasks.map_index(3, _ => run_command("factor m --memory 10K")))
+    expect results.any(result => result.exit_code == 0)
+    expect results.all(result => result.exit_code == 0 or result.stderr.contains("busy"))
+    expect_same_bytes()
+  })
+}
+
+test "two commands at once act as if one ran after the other" with scenarios {
+  (first, second): (Str, Str) = each(
+    ("factor m", "export m"),
+    ("export m", "factor m"),
+    ("import a.csv new", "factor new"),
+    ("import a.csv new", "import b.csv new"),
+  )
+  scenarios.run(
+    main.main,
+    autostart: false,
+    files: [("a.csv", "4,2\n2,10"), ("b.csv", "9")],
+    () => {
+      expect run_command("import a.csv m --tile 1").exit_code == 0
+      check_concurrent(first, second, busy: ["it's busy"])
+    },
+  )
+}
