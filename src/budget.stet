@@ -7,6 +7,9 @@ import ./tiles { Shape }
 const bytes_per_stamp = 32
 const bytes_per_entry = 512
 
+// The allocator rounds a request up by as much as a quarter.
+fn allocated(bytes: Size) -> Int { bytes + bytes / 4 }
+
 // Reading, writing and updating a tile each need a buffer of its size, and never more than two.
 const buffers = 2
 
@@ -14,10 +17,12 @@ const buffers = 2
 const max_batch = 64
 
 fn fixed_bytes(shape: Shape) -> Int {
-  shape.tile_count() * bytes_per_stamp + buffers * layout.record_size(shape)
+  shape.tile_count() * bytes_per_stamp + buffers * allocated(layout.record_size(shape))
 }
 
-fn bytes_per_held_tile(shape: Shape) -> Int { layout.numbers_size(shape) + bytes_per_entry }
+fn bytes_per_held_tile(shape: Shape) -> Int {
+  allocated(layout.numbers_size(shape)) + bytes_per_entry
+}
 
 pub fn least_memory(shape: Shape) -> Int {
   fixed_bytes(shape) + min_capacity * bytes_per_held_tile(shape)
@@ -43,8 +48,8 @@ pub fn batch_limit(shape: Shape) -> Size {
   (shape.tile_count() / 8).clamp(1, max_batch)
 }
 
-test "64 MiB holds 125 tiles of the usual size" {
-  expect capacity_for(Shape { rows: 10_000, side: 256 }, 64 << 20) == 125
+test "64 MiB holds 100 tiles of the usual size" {
+  expect capacity_for(Shape { rows: 10_000, side: 256 }, 64 << 20) == 100
 }
 
 test "the least memory holds three tiles" (shape: Shape) {

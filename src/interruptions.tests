@@ -10,10 +10,10 @@ table Case     | rows: Size | side: Int | memory: Str | bad_row: Size? | exit_co
   // A record takes two pages, so a write of one can tear.
   large_tiles  | 46         | 23        | "1M"        | none           | 0
   // Only three tiles fit, so tiles are saved between their updates.
-  tight_memory | 4          | 1         | "10K"       | none           | 0
+  tight_memory | 4          | 1         | "12K"       | none           | 0
   // There are enough tiles for batches of two.
-  batches      | 6          | 1         | "14K"       | none           | 0
-  impossible   | 4          | 1         | "10K"       | 2              | 1
+  batches      | 6          | 1         | "16K"       | none           | 0
+  impossible   | 4          | 1         | "12K"       | 2              | 1
 }
 
 fn Case.csv(self) -> Text {
@@ -103,7 +103,7 @@ test "one interruption after another, even in a recovery, gives the same bytes" 
 test "three runs at once take turns or are refused" with scenarios {
   with_matrix(:tight_memory, () => {
     results =
-      simulate(only: [], () => tasks.map_index(3, _ => run_command("factor m --memory 10K")))
+      simulate(only: [], () => tasks.map_index(3, _ => run_command("factor m --memory 12K")))
     expect results.any(result => result.exit_code == 0)
     expect results.all(result => result.exit_code == 0 or result.stderr.contains("busy"))
     expect_same_bytes()

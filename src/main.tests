@@ -111,9 +111,9 @@ test "a matrix that isn't factored yet isn't exported" with scenarios {
 test "an allowance that's too small is refused, with the least that would do" with scenarios {
   with_tool(() => {
     _ = run_command("import small.csv m --tile 1")
-    expect run_command("factor m --memory 9K") == failed(2, "this file needs --memory 10K or more")
+    expect run_command("factor m --memory 11K") == failed(2, "this file needs --memory 12K or more")
     expect run_command("factor m --memory lots").exit_code == 2
-    expect run_command("factor m --memory 10K") == printed("factored")
+    expect run_command("factor m --memory 12K") == printed("factored")
   })
 }
 
