@@ -13,6 +13,14 @@ import ./tiles { Tile }
 pub type Event = read_in(Tile) | ran(Operation) | saved(Tile) | dropped(Tile)
 
 pub fn factor(store: Store, capacity: Capacity, report: fn(Event)) -> Outcome {
+  // Only what the scheduler has just chosen is run.
+  claim before Cache.run(_, operation) {
+    last schedule.next_operation returned chosen and chosen == operation
+  }
+
+  // A run that succeeds has left nothing that's ready.
+  claim if succeeds { last schedule.next_operation returned none }
+
   var progress = store.progress(), cache = Cache(store.shape, capacity)
 
   // This goes on past a stuck tile, since stopping there would leave a file that depends on the

@@ -6,9 +6,17 @@ import ./budget
 import ./csv_export
 import ./csv_import { BadTable }
 import ./engine { Event }
+import ./new_file
 import ./progress { Outcome }
 import ./store { Damaged }
 import ./tiles { Length }
+
+// Once a matrix file exists, only a batch behind the undo log, or its rollback, can change it.
+claim never uses io.File.write_at except [
+  new_file.create,
+  store.Store.overwrite,
+  store.open_to_edit,
+]
 
 // Overwrites a symmetric matrix on disk with its Cholesky factor, and resumes after a kill.
 type Command =
