@@ -34,12 +34,10 @@ fn offset_after(shape: Shape, records: Size) -> Int {
 
   claim page_size <= result <= 1 << 61
 
+  // Padding at most doubles a side of the matrix.
   spec tiles = shape.tiles_per_side()
   prove tiles * shape.side <= 2 * max_rows
   prove tiles * tiles * shape.numbers_per_tile() <= 4 * max_rows * max_rows
-  prove records <= tiles * tiles <= max_rows * max_rows
-  prove records * shape.numbers_per_tile() <= 4 * max_rows * max_rows
-  prove record_size(shape) <= number_size * shape.numbers_per_tile() + label_size + page_size
   page_size + records * record_size(shape)
 }
 

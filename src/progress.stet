@@ -133,10 +133,6 @@ pub fn Progress.outcome(self) -> Outcome {
 
   var done = 0, total = 0, stuck_row: Index? = none, can_go_on = false, is_factored = true
   for row in 0..@stamps.rows.size {
-    invariant is_factored == every seen: Tile {
-      if seen.row < row { @stamps.at(seen) is :finished }
-    }
-
     for column in 0..row + 1 {
       invariant is_factored == every seen: Tile {
         if seen.row < row or (seen.row == row and seen.column < column) {
@@ -173,6 +169,5 @@ pub proof fn never_stalls(progress: Progress, tile: Tile) {
     operation = Operation { target: tile, step }
     if operation.left() != tile { never_stalls(progress, operation.left()) }
     if operation.right() != tile { never_stalls(progress, operation.right()) }
-    prove progress.is_ready(operation)
   }
 }

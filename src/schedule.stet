@@ -82,22 +82,14 @@ pub fn next_operation(progress: Progress, cache: Cache) -> Operation? {
   var best: Choice? = none
 
   // Most operations need no reads, and their targets are among the few tiles in memory.
-  for target, _ in cache.entries {
-    invariant is_sound(best, progress, cache)
-
-    best = better_choice(best, target, progress, cache, group)
-  }
+  for target, _ in cache.entries { best = better_choice(best, target, progress, cache, group) }
 
   if best is some(choice) and choice.reads == 0 { return choice.operation }
 
   for row in 0..progress.stamps.rows.size {
     invariant is_sound(best, progress, cache)
-    invariant every other: Operation {
-      if progress.is_ready(other) and other.target.row < row { is_as_cheap(best, cache, other) }
-    }
 
     for column in 0..row + 1 {
-      invariant is_sound(best, progress, cache)
       invariant every other: Operation {
         if progress.is_ready(other) and (other.target.row, other.target.column) < (row, column) {
           is_as_cheap(best, cache, other)
