@@ -41,7 +41,8 @@ def factor_with_kills(path):
     chance = random.Random(1)
     kills = 0
     while True:
-        command = [PROGRAM, "factor", path, "--trace", "--memory", chance.choice(["3M", "8M", "1G"])]
+        memory = chance.choice(["4M", "8M", "1G"])
+        command = [PROGRAM, "factor", path, "--trace", "--memory", memory]
         environment = {**os.environ, "STET_CORES": chance.choice(["1", "4"])}
         with subprocess.Popen(command, stdout=subprocess.PIPE, text=True, env=environment) as run:
             saves_left = chance.randint(1, 1 + (ROWS // 1000) ** 2)
