@@ -19,3 +19,24 @@
 5. Of the operations that are ready, the engine runs one that needs the fewest tiles read from disk.
 6. The engine stays within my memory allowance, and never makes a second copy of my matrix.
 7. A damaged or half-factored file is never passed off as the factor.
+
+## Other rules
+- Rows, columns and tiles count from 1 in everything that's printed.
+- Any symmetric matrix is accepted. Its diagonal needn't be 1, so covariances work too.
+- `import` skips blank lines and spaces around numbers, and refuses NaN and infinity. It checks
+  symmetry by a 64-bit hash of each row and column, so it names the row but not the cell.
+- `import` never replaces a file, and makes the whole file or none. If it's killed, it leaves a
+  hidden draft beside it, which the next import to that name removes.
+- A matrix has at most 16,777,216 rows. A tile that's larger than the matrix is shrunk to fit.
+- A tile takes whole pages of 4,096 bytes, so very small tiles waste disk.
+- The allowance is for `factor`, which refuses one that can't hold three tiles and its buffers, and
+  says how much it needs. `import` and `export` need room for a row and, to export, a tile.
+- "Tiles read" means tiles brought into memory for an operation. Copying one to the undo log reads
+  it again, which the scheduler doesn't count.
+- An interruption loses the updates that were only in memory, and a batch that was being written.
+  They're computed again from the saved contents, so each takes effect once.
+- While `factor` runs, any other command on that file fails as busy, without waiting.
+- `factor` on a file that's already factored or impossible changes nothing, and repeats the answer.
+- `status` exits with 0 for any of its three answers. It reads only stamps, so damage to a tile's
+  numbers shows when `factor` or `export` reads that tile. `export` then stops partway, with code 4.
+- A damaged tile can't be repaired. The table has to be imported again.
