@@ -28,12 +28,20 @@ pub fn least_memory(shape: Shape) -> Int {
   fixed_bytes(shape) + min_capacity * bytes_per_held_tile(shape)
 }
 
+// Whether a run that holds this many tiles keeps to an allowance of `memory` bytes.
+pub spec fn fits(shape: Shape, tiles: Int, memory: Int) -> Bool {
+  tiles * bytes_per_held_tile(shape) + fixed_bytes(shape) <= memory
+}
+
 // Returns how many tiles a run can hold in `memory` bytes, or none if that's too few to work with.
 pub fn capacity_for(shape: Shape, memory: Size) -> Capacity? {
   claim (result is none) == (memory < least_memory(shape))
   claim if result is some(tiles) {
-    tiles * bytes_per_held_tile(shape) + fixed_bytes(shape) <= memory
+    fits(shape, tiles, memory) and not fits(shape, tiles + 1, memory)
   }
+
+  // However the overheads are estimated, there's room for the numbers in these and two buffers.
+  claim if result is some(tiles) { (tiles + 2) * 8 * shape.side * shape.side <= memory }
 
   if memory < least_memory(shape) { return none }
   (memory - fixed_bytes(shape)) / bytes_per_held_tile(shape)

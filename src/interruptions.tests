@@ -19,7 +19,7 @@ table Case     | rows: Size | side: Int | memory: Str | bad_row: Size? | exit_co
 fn Case.csv(self) -> Text {
   var matrix = textbook.correlations(@rows, 1)
   if @bad_row is some(row) { matrix[row][row] = 0.0 }
-  matrix.map(row => row.map(number => "{number}").join(",")).join("\n")
+  textbook.csv(matrix)
 }
 
 // Runs a scene in which "m" is still to be factored, and "undisturbed" has been.

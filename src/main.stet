@@ -3,6 +3,7 @@ import cli
 import io
 import settings
 import ./budget
+import ./cache
 import ./csv_export
 import ./csv_import { BadTable }
 import ./engine { Event }
@@ -83,6 +84,13 @@ fn run_import(csv: Path?, matrix: Path, options: Import) -> u8 {
 }
 
 fn run_factor(matrix: Path, options: Factor) -> u8 {
+  // A run has one cache, and a tile only joins it if the allowance has room for one more.
+  claim cache.Cache.new.calls.size <= 1
+  claim before cache.Cache.add(held, _) {
+    budget.fits(held.shape, held.entries.size + 1, options.memory.bytes)
+      and any store.open_to_edit(_) returned opened { held.shape == opened.shape }
+  }
+
   opened = store.open_to_edit(matrix)
   capacity = budget.capacity_for(opened.shape, options.memory.bytes) else {
     least_kib = budget.least_memory(opened.shape).ceil_div(1024)

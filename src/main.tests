@@ -2,6 +2,7 @@
 import server/scenarios {
   CommandResult, check_all_or_nothing, read_file_bytes, run_command, write_file,
 }
+import ./textbook
 
 const small_table = "4,2,-2\n2,10,2\n-2,2,6\n"
 
@@ -114,6 +115,26 @@ test "an allowance that's too small is refused, with the least that would do" wi
     expect run_command("factor m --memory 11K") == failed(2, "this file needs --memory 12K or more")
     expect run_command("factor m --memory lots").exit_code == 2
     expect run_command("factor m --memory 12K") == printed("factored")
+  })
+}
+
+// Returns the most tiles that a trace shows in memory at once.
+fn most_tiles_held(trace: Str) -> Int {
+  var held = 0, most = 0
+  for line in trace.lines() {
+    if line.starts_with("read") { held += 1 }
+    if line.starts_with("drop") { held -= 1 }
+    most = max(most, held)
+  }
+
+  most
+}
+
+test "a run holds as many tiles as its allowance has room for, and no more" with scenarios {
+  (memory, tiles): (Str, Int) = each(("13K", 4), ("16K", 10), ("16384", 10), ("1M", 21))
+  with_tool(() => {
+    _ = run_command("import - m --tile 1", input: textbook.csv(textbook.correlations(6, 1)))
+    expect most_tiles_held(run_command("factor m --trace --memory {memory}").stdout) == tiles
   })
 }
 

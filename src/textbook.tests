@@ -42,3 +42,7 @@ pub fn correlations(rows: Size, seed: u64) -> Matrix {
     List.filled_by(rows, j => products[i][j] / (products[i][i] * products[j][j]).sqrt())
   })
 }
+
+pub fn csv(matrix: Matrix) -> Text {
+  matrix.map(row => row.map(number => "{number}").join(",")).join("\n")
+}
