@@ -20,6 +20,9 @@ pub const number_size = 8
 
 pub const signature = "CHOLESK1"
 
+// A line is one row of a tile.
+pub fn line_size(shape: Shape) -> Size { shape.side * number_size }
+
 pub fn numbers_size(shape: Shape) -> Size { shape.numbers_per_tile() * number_size }
 
 pub fn record_size(shape: Shape) -> Size {
@@ -51,6 +54,12 @@ pub fn record_offset(shape: Shape, tile: Tile) -> Int {
 pub fn undo_offset(shape: Shape) -> Int { offset_after(shape, shape.tile_count()) }
 
 pub fn checksum(bytes: [u8], so_far: u32 = 0) -> u32 { crc.crc32c(so_far, bytes) }
+
+pub fn line_checksum(shape: Shape, record: [u8], line: Size) -> u32 {
+  require line < shape.side, record.size == record_size(shape)
+
+  checksum(record[line * line_size(shape)..][..line_size(shape)])
+}
 
 fn ends_with_checksum(bytes: [u8]) -> Bool {
   bytes.size >= 4 and bytes.load_le32(bytes.size - 4) == checksum(bytes[..bytes.size - 4])
@@ -144,6 +153,12 @@ pub fn encode_record(shape: Shape, block: Block) -> List<u8> {
 
 // Returns the record's label, if both it and the numbers are intact.
 pub fn check_record(shape: Shape, record: [u8]) -> Label? {
+  claim if result is some(label) {
+    record.size == record_size(shape)
+      and label.numbers_checksum == checksum(record[..numbers_size(shape)])
+      and decode_label(shape, record[record.size - label_size..]) == label
+  }
+
   if record.size != record_size(shape) { return none }
   label = try decode_label(shape, record[record.size - label_size..])
   if checksum(record[..numbers_size(shape)]) != label.numbers_checksum { return none }

@@ -25,7 +25,7 @@ fn write_tile_row<E>(
   row_of: fn(Index) -> List<F64> fails E | io.Error,
 ) fails E | io.Error {
   tiles = List.filled_by(tile_row + 1, column => Tile { row: tile_row, column })
-  piece_size = shape.side * layout.number_size
+  piece_size = layout.line_size(shape)
   var checksums = List.filled(tiles.size, u32(0)), piece = List.filled(piece_size, u8(0))
   for line in 0..shape.side {
     row = tile_row * shape.side + line

@@ -9,6 +9,7 @@
 import io
 import ./blocks { Block }
 import ./layout { Label }
+import ./pieces { Piece }
 import ./progress { Progress, Stamp }
 import ./tiles { Shape, Tile }
 
@@ -73,26 +74,40 @@ pub fn Store.read_block(self, tile: Tile) -> Block {
   Block(tile, label.stamp, layout.decode_numbers(record[..layout.numbers_size(@shape)]))
 }
 
-// Passes on each row of the matrix, up to and including the diagonal. A whole row of tiles may not
-// fit in memory, so its tiles are checked one at a time, and then read again in pieces.
+// Passes on each row of the factor, up to and including the diagonal. A whole row of tiles may not
+// fit in memory, so its tiles are checked one at a time, and then read again a line at a time.
 pub fn Store.each_row<E>(self, visit: fn([F64]) fails E) fails E | io.Error | Damaged {
-  piece_size = @shape.side * layout.number_size
+  claim never uses layout.decode_numbers except [Store.read_line]
+
   for tile_row in 0..@shape.tiles_per_side() {
-    tiles = List.filled_by(tile_row + 1, column => Tile { row: tile_row, column })
-    for tile in tiles { _ = @read_record(tile) }
-
-    for line in 0..@shape.rows_in(tiles[0]) {
-      numbers = tiles.flat_map(tile => {
-        offset = layout.record_offset(@shape, tile) + line * piece_size
-        layout.decode_numbers(@bytes_at(offset, piece_size))
-      })
-
-      visit(numbers[..@shape.first_row(tiles[0]) + line + 1])
+    checked = List.filled_by(tile_row + 1, column => @read_piece(Tile { row: tile_row, column }))
+    first = checked[0].tile
+    for line in 0..@shape.rows_in(first) {
+      numbers = checked.flat_map(piece => @read_line(piece, line))
+      visit(numbers[..@shape.first_row(first) + line + 1])
     }
   }
 }
 
+fn Store.read_piece(self, tile: Tile) -> Piece {
+  record = @bytes_at(layout.record_offset(@shape, tile), layout.record_size(@shape))
+  Piece.of(@shape, tile, record) else fail Damaged.bad_tile(tile)
+}
+
+fn Store.read_line(self, piece: Piece, line: Size) -> List<F64> {
+  claim before layout.decode_numbers(bytes) { piece.has_line(line, bytes) }
+
+  size = layout.line_size(@shape)
+  bytes = @bytes_at(layout.record_offset(@shape, piece.tile) + line * size, size)
+  if not piece.has_line(line, bytes) { fail Damaged.bad_tile(piece.tile) }
+  layout.decode_numbers(bytes)
+}
+
 fn Store.read_record(self, tile: Tile) -> (Label, List<u8>) {
+  claim if succeeds {
+    layout.check_record(@shape, result.1) == result.0 and result.0.tile == tile
+  }
+
   record = @bytes_at(layout.record_offset(@shape, tile), layout.record_size(@shape))
   (label_of(tile, layout.check_record(@shape, record)), record)
 }
