@@ -13,6 +13,8 @@ table Case     | rows: Size | side: Int | memory: Str | bad_row: Size? | exit_co
   tight_memory | 4          | 1         | "12K"       | none           | 0
   // There are enough tiles for batches of two.
   batches      | 6          | 1         | "16K"       | none           | 0
+  // Finished tiles are saved three at a time.
+  long_batches | 7          | 1         | "1M"        | none           | 0
   impossible   | 4          | 1         | "12K"       | 2              | 1
 }
 
@@ -67,6 +69,10 @@ test "whatever fails, tiles that are saved between updates end with the same byt
 
 test "whatever fails, tiles that are saved in batches end with the same bytes" with scenarios {
   check_interrupted(:batches)
+}
+
+test "whatever fails, tiles in longer batches end with the same bytes" with scenarios {
+  check_interrupted(:long_batches)
 }
 
 test "whatever fails, a matrix that has no factor ends with the same bytes" with scenarios {

@@ -47,6 +47,8 @@ fn offset_after(shape: Shape, records: Size) -> Int {
 pub fn record_offset(shape: Shape, tile: Tile) -> Int {
   require shape.has(tile)
 
+  claim page_size <= result and result + record_size(shape) <= undo_offset(shape)
+
   offset_after(shape, tile.row * (tile.row + 1) / 2 + tile.column)
 }
 
@@ -142,6 +144,8 @@ pub fn encode_record_end(shape: Shape, label: Label) -> List<u8> {
 
 pub fn encode_record(shape: Shape, block: Block) -> List<u8> {
   require block.numbers.size == shape.numbers_per_tile()
+
+  claim result.size == record_size(shape)
 
   var record = List.filled(record_size(shape), u8(0))
   encode_numbers(block.numbers, edit record[..numbers_size(shape)])

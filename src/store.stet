@@ -117,6 +117,32 @@ fn label_of(tile: Tile, found: Label?) -> Label {
   if found is some(label) and label.tile == tile { label } else { fail Damaged.bad_tile(tile) }
 }
 
+// Whether the bytes at this place in the file have been read, and written to the undo log.
+spec fn is_logged(shape: Shape, at: Int, size: Int) -> Bool {
+  any io.File.read_exact(_, from, _) returned found {
+    from == at
+      and found is some(record)
+      and record.size == size
+      and any io.File.write_at(_, to, bytes) returned _ {
+        to >= layout.undo_offset(shape) and bytes == record
+      }
+  }
+}
+
+spec fn is_log_synced(shape: Shape) -> Bool {
+  after io.File.write_at(_, at, _) returned _ {
+    at < layout.undo_offset(shape) or io.File.sync returned _
+  }
+}
+
+spec fn is_synced() -> Bool {
+  after io.File.write_at(_, _, _) returned _ { io.File.sync returned _ }
+}
+
+spec fn is_log_dropped() -> Bool {
+  io.File.resize returned _ and after io.File.resize(_, _) returned _ { io.File.sync returned _ }
+}
+
 // Replaces these tiles in the file. After a failure, the store has to be opened again.
 pub fn Store.overwrite(self, blocks: [read Block]) {
   // A tile is only overwritten once its old record is in the undo log, and the log is synced.
@@ -125,12 +151,48 @@ pub fn Store.overwrite(self, blocks: [read Block]) {
       and after Store.copy_to_undo_log(_, _, _) returned _ { io.File.sync returned _ }
   }
 
+  // The same holds of the bytes. What's at a place in the file has been read, written to the log
+  // and synced before anything is written there.
+  claim before io.File.write_at(_, at, new) {
+    if at < layout.undo_offset(@shape) { is_logged(@shape, at, new.size) and is_log_synced(@shape) }
+  }
+
+  // No copy in the log is written over, and each starts where a recovery will look for it.
+  claim before io.File.write_at(_, at, record) {
+    if at >= layout.undo_offset(@shape) {
+      record.size == layout.record_size(@shape)
+        and (at - layout.undo_offset(@shape)) % record.size == 0
+        and every io.File.write_at(_, earlier, bytes) returned _ { earlier + bytes.size <= at }
+    }
+  }
+
+  // The log is no longer than the batch.
+  claim before io.File.write_at(_, at, record) {
+    at + record.size <= layout.undo_offset(@shape) + blocks.size * layout.record_size(@shape)
+  }
+
   // The log is kept until the new records are synced.
   claim before Store.drop_undo_log(_) {
     after Store.write_in_place(_, _, _) returned _ { io.File.sync returned _ }
   }
 
-  for position, block in blocks { @copy_to_undo_log(block.tile, position) }
+  // Nothing but the log is cut off, and that's the last change.
+  claim before io.File.resize(_, size) { size == layout.undo_offset(@shape) and is_synced() }
+  claim before io.File.write_at(_, _, _) { io.File.resize never called }
+  claim if succeeds { is_log_dropped() }
+
+  for position, block in blocks {
+    invariant every done in 0..position {
+      is_logged(@shape, layout.record_offset(@shape, blocks[done].tile), layout.record_size(@shape))
+    }
+
+    invariant every io.File.write_at(_, at, bytes) returned _ {
+      at + bytes.size <= layout.undo_offset(@shape) + position * layout.record_size(@shape)
+    }
+
+    @copy_to_undo_log(block.tile, position)
+  }
+
   @file.sync()
 
   for block in blocks {

@@ -90,6 +90,34 @@ test "wherever the power fails, a batch is all there or not there at all" {
   expect Fs.files["m"] == after or (Fs.files["m"] == before and not is_acknowledged)
 }
 
+// Its 66 tiles are enough for the largest batch.
+const many_tiles = Shape { rows: 11, side: 1 }
+
+fn overwrite_first(path: Path, count: Size) {
+  var blocks = List<Block>(), batch = List<read Block>()
+  for row in 0..many_tiles.rows {
+    for column in 0..=row { blocks.push(Block(Tile { row, column }, :finished, [0.5])) }
+  }
+
+  for block in blocks[..count] { batch.push(block) }
+  open_to_edit(path).overwrite(batch)
+}
+
+test "wherever the power fails, a long batch is all there or not there at all" {
+  count = each(3, 64)
+  for path in ["m", "after"] { new_file.create("./{path}", many_tiles, numbered_row) }
+  before = copy Fs.files["m"]
+  overwrite_first("after", count)
+
+  // These fall among the copies, among the new records, and on each step around those.
+  Disk.power_loss_after = each(count, count + count / 2, 2 * count) + each(0..10)
+  overwrite_first("m", count) catch _ {}
+  Disk.restart(each(0..4))
+
+  _ = open_to_edit("m")
+  expect Fs.files["m"] == before or Fs.files["m"] == Fs.files["after"]
+}
+
 test "a torn tile is restored from the undo log, and a torn copy in the log is ignored" {
   create_sample()
   intact = copy Fs.files["m"]
