@@ -207,9 +207,16 @@ pub fn Store.overwrite(self, blocks: [read Block]) {
 // This takes every step even if the file looks right. A run that ended with a failed sync leaves
 // bytes that read back, but that aren't on the disk until they're written again.
 fn Store.roll_back(self) {
+  // A tile is only overwritten once the log is synced.
+  claim before io.File.write_at(_, _, _) { io.File.sync returned _ }
+
+  // The log is kept until the old records are synced.
   claim before Store.drop_undo_log(_) {
     after Store.write_in_place(_, _, _) returned _ { io.File.sync returned _ }
   }
+
+  claim before io.File.resize(_, size) { size == layout.undo_offset(@shape) and is_synced() }
+  claim if succeeds { is_log_dropped() }
 
   @file.sync()  // The run that wrote the log may have been killed before it could sync.
   @each_undo_record((label, record) => @write_in_place(label.tile, record))

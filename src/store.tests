@@ -118,6 +118,36 @@ test "wherever the power fails, a long batch is all there or not there at all" {
   expect Fs.files["m"] == before or Fs.files["m"] == Fs.files["after"]
 }
 
+// Cuts the power at each step of a recovery, on a disk that may leave garbage wherever it was
+// writing, even if it was writing the bytes that were already there.
+fn expect_recovery_survives_a_power_cut() {
+  Disk.garbles_torn_writes = true
+  changes = each(0..12)
+  Disk.power_loss_after = changes
+  var is_recovered = true
+  { _ = open_to_edit("m") } catch _ { is_recovered = false }
+  if changes == 11 { expect is_recovered }  // So no step was left out.
+  Disk.restart(each(0..10))
+
+  store = open_to_edit("m")
+  (first, second) = (store.read_block(below), store.read_block(last))
+  if first.stamp is :finished {
+    expect first.numbers == [1.0; 4] and second == Block(last, :updated(1), [2.0; 4])
+  } else {
+    expect first == Block(below, :updated(0), [31.0, 32.0, 0.0, 0.0])
+    expect second == Block(last, :updated(0), [33.0, 0.0, 0.0, 0.0])
+  }
+}
+
+test "a kill, and then a power cut in the recovery, loses no tile" {
+  create_sample()
+  Disk.snapshot_at = each(0..16)
+  overwrite_two()
+  with Fs, Disk, FileInfo, FileControl = Disk.at_snapshot() {
+    expect_recovery_survives_a_power_cut()
+  }
+}
+
 test "a torn tile is restored from the undo log, and a torn copy in the log is ignored" {
   create_sample()
   intact = copy Fs.files["m"]
