@@ -35,6 +35,7 @@
   it again, which the scheduler doesn't count.
 - An interruption loses the updates that were only in memory, and a batch that was being written.
   They're computed again from the saved contents, so each takes effect once.
+- A recovery that has tiles to put back makes the file one byte longer until it's done.
 - While `factor` runs, any other command on that file fails as busy, without waiting.
 - `factor` on a file that's already factored or impossible changes nothing, and repeats the answer.
 - `status` exits with 0 for any of its three answers. It reads only stamps, so damage to a tile's

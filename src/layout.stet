@@ -3,6 +3,7 @@
 //   header   one page: "CHOLESK1", the matrix's rows, a tile's side and a checksum
 //   records  one for each tile, row by row: its numbers, zeros, and a label that ends a page
 //   undo log only while tiles are being overwritten: copies of their old records
+//   mark     only while those are being put back: one more byte, which makes the file's size odd
 //
 // A label holds the tile's place, its stamp, a checksum of its numbers and one of itself, so a
 // record means the same in the undo log as in its own place.
@@ -54,6 +55,14 @@ pub fn record_offset(shape: Shape, tile: Tile) -> Int {
 
 // This is also the size of a file that has no undo log.
 pub fn undo_offset(shape: Shape) -> Int { offset_after(shape, shape.tile_count()) }
+
+pub fn is_marked(file_size: Size) -> Bool { file_size % 2 == 1 }
+
+pub fn marked_size(file_size: Size) -> Int {
+  claim file_size <= result <= file_size + 1 and result % 2 == 1
+
+  if is_marked(file_size) { file_size } else { file_size + 1 }
+}
 
 pub fn checksum(bytes: [u8], so_far: u32 = 0) -> u32 { crc.crc32c(so_far, bytes) }
 

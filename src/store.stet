@@ -5,7 +5,7 @@
 //   2. Write their new records in place.
 //   3. Cut the undo log off.
 // After a crash, every intact record in the log is put back. One that isn't intact was still being
-// written, so its tile hadn't been touched.
+// written, so its tile hadn't been touched. If no tile has been touched, the log is just cut off.
 import io
 import ./blocks { Block }
 import ./layout { Label }
@@ -54,6 +54,11 @@ fn Store.bytes_at(self, offset: Int, size: Size) -> List<u8> {
   @file.read_exact(offset, size) else fail Damaged.cut_short
 }
 
+// Returns the bytes in a tile's place, unchecked.
+fn Store.record_of(self, tile: Tile) -> List<u8> {
+  @bytes_at(layout.record_offset(@shape, tile), layout.record_size(@shape))
+}
+
 // Reads every tile's stamp. A tile that's in the undo log has the stamp that it will go back to.
 pub fn Store.progress(self) -> Progress {
   var undone = Map<Tile, Stamp>()
@@ -90,8 +95,7 @@ pub fn Store.each_row<E>(self, visit: fn([F64]) fails E) fails E | io.Error | Da
 }
 
 fn Store.read_piece(self, tile: Tile) -> Piece {
-  record = @bytes_at(layout.record_offset(@shape, tile), layout.record_size(@shape))
-  Piece.of(@shape, tile, record) else fail Damaged.bad_tile(tile)
+  Piece.of(@shape, tile, @record_of(tile)) else fail Damaged.bad_tile(tile)
 }
 
 fn Store.read_line(self, piece: Piece, line: Size) -> List<F64> {
@@ -108,7 +112,7 @@ fn Store.read_record(self, tile: Tile) -> (Label, List<u8>) {
     layout.check_record(@shape, result.1) == result.0 and result.0.tile == tile
   }
 
-  record = @bytes_at(layout.record_offset(@shape, tile), layout.record_size(@shape))
+  record = @record_of(tile)
   (label_of(tile, layout.check_record(@shape, record)), record)
 }
 
@@ -204,25 +208,53 @@ pub fn Store.overwrite(self, blocks: [read Block]) {
   @drop_undo_log()
 }
 
-// This takes every step even if the file looks right. A run that ended with a failed sync leaves
-// bytes that read back, but that aren't on the disk until they're written again.
+// A failed sync leaves bytes that read back, but that aren't on the disk. So a tile that reads the
+// same as its copy in the log may be in either of two states:
+// - The log's sync failed. The tile is the only real copy, and mustn't be written over.
+// - An earlier rollback's sync failed. The log is the only real copy, and has to be put back again.
+// To tell them apart, a rollback marks the file before it puts anything back.
 fn Store.roll_back(self) {
-  // A tile is only overwritten once the log is synced.
-  claim before io.File.write_at(_, _, _) { io.File.sync returned _ }
+  // A tile is only overwritten if one has been already, and once the log and the mark are synced.
+  claim before io.File.write_at(_, _, _) {
+    Store.has_overwritten_a_tile returned true
+      and Store.mark_rollback returned _
+      and after Store.mark_rollback(_) returned _ { io.File.sync returned _ }
+  }
 
   // The log is kept until the old records are synced.
   claim before Store.drop_undo_log(_) {
     after Store.write_in_place(_, _, _) returned _ { io.File.sync returned _ }
   }
 
-  claim before io.File.resize(_, size) { size == layout.undo_offset(@shape) and is_synced() }
+  claim before io.File.resize(_, size) {
+    (size == layout.undo_offset(@shape) and is_synced())
+      or (last io.File.size returned whole and size >= whole)
+  }
+
   claim if succeeds { is_log_dropped() }
 
-  @file.sync()  // The run that wrote the log may have been killed before it could sync.
-  @each_undo_record((label, record) => @write_in_place(label.tile, record))
+  if @has_overwritten_a_tile() {
+    @mark_rollback()
+    @file.sync()  // The run that wrote the log may have been killed before it could sync.
+    @each_undo_record((label, record) => @write_in_place(label.tile, record))
+  }
+
   @file.sync()
   @drop_undo_log()
 }
+
+// Whether a batch or a rollback that used the present log got as far as the tiles.
+fn Store.has_overwritten_a_tile(self) -> Bool {
+  if layout.is_marked(@file.size()) { return true }
+  var has_changed = false
+  @each_undo_record((label, record) => {
+    if @record_of(label.tile) != record { has_changed = true }
+  })
+
+  has_changed
+}
+
+fn Store.mark_rollback(self) { @file.resize(layout.marked_size(@file.size())) }
 
 fn Store.copy_to_undo_log(self, tile: Tile, position: Size) {
   (_, record) = @read_record(tile)
@@ -238,7 +270,7 @@ fn Store.drop_undo_log(self) {
   @file.sync()
 }
 
-fn Store.each_undo_record(self, visit: fn(Label, [u8]) fails io.Error) {
+fn Store.each_undo_record(self, visit: fn(Label, [u8]) fails io.Error | Damaged) {
   size = layout.record_size(@shape)
   var offset = layout.undo_offset(@shape)
   while @file.read_exact(offset, size) is some(record) {

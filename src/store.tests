@@ -120,15 +120,20 @@ test "wherever the power fails, a long batch is all there or not there at all" {
 
 // Cuts the power at each step of a recovery, on a disk that may leave garbage wherever it was
 // writing, even if it was writing the bytes that were already there.
-fn expect_recovery_survives_a_power_cut() {
+fn cut_power_in_recovery() {
   Disk.garbles_torn_writes = true
   changes = each(0..12)
   Disk.power_loss_after = changes
   var is_recovered = true
   { _ = open_to_edit("m") } catch _ { is_recovered = false }
   if changes == 11 { expect is_recovered }  // So no step was left out.
-  Disk.restart(each(0..10))
 
+  // Few of these both garble a tile and lose its copy.
+  Disk.restart(if is_recovered { 0 } else { each(0..64) })
+}
+
+fn expect_recovery_survives_a_power_cut() {
+  cut_power_in_recovery()
   store = open_to_edit("m")
   (first, second) = (store.read_block(below), store.read_block(last))
   if first.stamp is :finished {
@@ -144,6 +149,42 @@ test "a kill, and then a power cut in the recovery, loses no tile" {
   Disk.snapshot_at = each(0..16)
   overwrite_two()
   with Fs, Disk, FileInfo, FileControl = Disk.at_snapshot() {
+    expect_recovery_survives_a_power_cut()
+  }
+}
+
+test "a log that was never synced is synced before a tile is put back from it" {
+  create_sample()
+  intact = copy Fs.files["m"]
+  killed = io.open_to_write("m")
+  killed.write_at(2 * 4096, "damage")
+  killed.sync()
+  killed.write_at(4 * 4096, intact[2 * 4096..])
+  killed.close()
+
+  // The damage sets off a rollback, which mustn't put the other tile at risk.
+  cut_power_in_recovery()
+  expect open_to_edit("m").read_block(last).numbers == [33.0, 0.0, 0.0, 0.0]
+}
+
+fn with_failing_sync(syncs_that_work: Int, work: fn() fails io.Error | Damaged) {
+  Disk.syncs_before_failure = syncs_that_work
+  work() catch _ {}
+  Disk.syncs_before_failure = none
+}
+
+test "a failed sync, and then a power cut in the recovery, loses no tile" {
+  create_sample()
+  with_failing_sync(each(0..8), overwrite_two)
+  expect_recovery_survives_a_power_cut()
+}
+
+test "a kill, a failed sync in the recovery, and a power cut in the next, loses no tile" {
+  create_sample()
+  Disk.snapshot_at = each(4..12)
+  overwrite_two()
+  with Fs, Disk, FileInfo, FileControl = Disk.at_snapshot() {
+    with_failing_sync(each(0..3), () => { _ = open_to_edit("m") })
     expect_recovery_survives_a_power_cut()
   }
 }
