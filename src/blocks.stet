@@ -11,8 +11,11 @@ pub type Block {
   pub readonly stamp: Stamp,
   pub readonly numbers: List<F64>,
 }
+  claim @stamp.suits(@tile)
 
 pub fn Block.new(tile: Tile, stamp: Stamp, take numbers: List<F64>) -> Block {
+  require stamp.suits(tile)
+
   Block { tile, stamp, numbers }
 }
 

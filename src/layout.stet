@@ -135,6 +135,8 @@ pub fn decode_label(shape: Shape, bytes: [u8]) -> Label? {
 pub fn encode_numbers(numbers: [F64], edit bytes: [u8]) {
   require bytes.size == numbers.size * number_size
 
+  claim every at in 0..numbers.size { bytes.load_le64(at * number_size) == numbers[at].bits() }
+
   for at, number in numbers { bytes.store_le64(at * number_size, number.bits()) }
 }
 
@@ -155,6 +157,7 @@ pub fn encode_record(shape: Shape, block: Block) -> List<u8> {
   require block.numbers.size == shape.numbers_per_tile()
 
   claim result.size == record_size(shape)
+  claim if shape.has(block.tile) { is_record_of(shape, result, block) }
 
   var record = List.filled(record_size(shape), u8(0))
   encode_numbers(block.numbers, edit record[..numbers_size(shape)])
@@ -176,6 +179,14 @@ pub fn check_record(shape: Shape, record: [u8]) -> Label? {
   label = try decode_label(shape, record[record.size - label_size..])
   if checksum(record[..numbers_size(shape)]) != label.numbers_checksum { return none }
   label
+}
+
+// Whether this is an intact record, whose label and numbers are those of the block.
+pub spec fn is_record_of(shape: Shape, record: [u8], block: Block) -> Bool {
+  check_record(shape, record) is some(label)
+    and label.tile == block.tile
+    and label.stamp == block.stamp
+    and identical(decode_numbers(record[..numbers_size(shape)]), block.numbers)
 }
 
 // Two tiles never share a byte of the file, and none overlaps the header or the undo log.

@@ -75,6 +75,15 @@ pub fn Store.progress(self) -> Progress {
 pub fn Store.read_block(self, tile: Tile) -> Block {
   claim if succeeds { result.tile == tile }
 
+  // The stamp and the numbers come from one reading of the tile's place, which was intact.
+  claim if succeeds {
+    any io.File.read_exact(_, at, _) returned found {
+      at == layout.record_offset(@shape, tile)
+        and found is some(record)
+        and layout.is_record_of(@shape, record, result)
+    }
+  }
+
   (label, record) = @read_record(tile)
   Block(tile, label.stamp, layout.decode_numbers(record[..layout.numbers_size(@shape)]))
 }
@@ -133,6 +142,16 @@ spec fn is_logged(shape: Shape, at: Int, size: Int) -> Bool {
   }
 }
 
+spec fn is_write_of(shape: Shape, block: Block, at: Int, record: [u8]) -> Bool {
+  shape.has(block.tile)
+    and at == layout.record_offset(shape, block.tile)
+    and layout.is_record_of(shape, record, block)
+}
+
+spec fn is_written(shape: Shape, block: Block) -> Bool {
+  any io.File.write_at(_, at, record) returned _ { is_write_of(shape, block, at, record) }
+}
+
 spec fn is_log_synced(shape: Shape) -> Bool {
   after io.File.write_at(_, at, _) returned _ {
     at < layout.undo_offset(shape) or io.File.sync returned _
@@ -159,6 +178,17 @@ pub fn Store.overwrite(self, blocks: [read Block]) {
   // and synced before anything is written there.
   claim before io.File.write_at(_, at, new) {
     if at < layout.undo_offset(@shape) { is_logged(@shape, at, new.size) and is_log_synced(@shape) }
+  }
+
+  // A tile's numbers are only written along with its stamp, and in its own place.
+  claim before io.File.write_at(_, at, record) {
+    if at < layout.undo_offset(@shape) {
+      any block in blocks { is_write_of(@shape, block, at, record) }
+    }
+  }
+
+  claim if succeeds {
+    every block in blocks { is_written(@shape, block) }
   }
 
   // No copy in the log is written over, and each starts where a recovery will look for it.
@@ -199,7 +229,10 @@ pub fn Store.overwrite(self, blocks: [read Block]) {
 
   @file.sync()
 
-  for block in blocks {
+  for position, block in blocks {
+    // The proof is found without this, but slowly.
+    invariant every done in 0..position { is_written(@shape, blocks[done]) }
+
     @write_in_place(block.tile, layout.encode_record(@shape, block))
   }
 
