@@ -40,7 +40,7 @@ The file holds the tiles on and below the diagonal, each with a checksum and a s
 many updates it has had (src/layout.stet). The engine (src/engine.stet) keeps running the ready
 operation that needs the fewest reads (src/schedule.stet) on the tiles in memory (src/cache.stet).
 It writes tiles back in batches, after copying their old contents to an undo log at the end of the
-file (src/store.stet). That log takes at most 64 tiles, and at most an eighth of them, or else one.
+file (src/undo_log.stet). That log takes at most 64 tiles, and at most an eighth of them, or else one.
 
 ## What's proved
 - Within a run, an operation is chosen only if it's its tile's next one and the tiles that it reads

@@ -1,0 +1,189 @@
+// Tiles are overwritten in batches, and each of a batch's three steps ends with a sync:
+//   1. Copy the tiles' old records to the undo log, at the end of the file.
+//   2. Write their new records in place.
+//   3. Cut the undo log off.
+// After a crash, every intact record in the log is put back. One that isn't intact was still being
+// written, so its tile hadn't been touched. If no tile has been touched, the log is just cut off.
+part of store
+
+// Whether the bytes at this place in the file have been read, and written to the undo log.
+spec fn is_logged(shape: Shape, at: Int, size: Int) -> Bool {
+  any io.File.read_exact(_, from, _) returned found {
+    from == at
+      and found is some(record)
+      and record.size == size
+      and any io.File.write_at(_, to, bytes) returned _ {
+        to >= layout.undo_offset(shape) and bytes == record
+      }
+  }
+}
+
+spec fn is_write_of(shape: Shape, block: Block, at: Int, record: [u8]) -> Bool {
+  shape.has(block.tile)
+    and at == layout.record_offset(shape, block.tile)
+    and layout.is_record_of(shape, record, block)
+}
+
+spec fn is_written(shape: Shape, block: Block) -> Bool {
+  any io.File.write_at(_, at, record) returned _ { is_write_of(shape, block, at, record) }
+}
+
+spec fn is_log_synced(shape: Shape) -> Bool {
+  after io.File.write_at(_, at, _) returned _ {
+    at < layout.undo_offset(shape) or io.File.sync returned _
+  }
+}
+
+spec fn is_synced() -> Bool {
+  after io.File.write_at(_, _, _) returned _ { io.File.sync returned _ }
+}
+
+spec fn is_log_dropped() -> Bool {
+  io.File.resize returned _ and after io.File.resize(_, _) returned _ { io.File.sync returned _ }
+}
+
+// Replaces these tiles in the file. After a failure, the store has to be opened again.
+pub fn Store.overwrite(self, blocks: [read Block]) {
+  // A tile is only overwritten once its old record is in the undo log, and the log is synced.
+  claim before Store.write_in_place(_, tile, _) {
+    Store.copy_to_undo_log(tile: tile) returned _
+      and after Store.copy_to_undo_log(_, _, _) returned _ { io.File.sync returned _ }
+  }
+
+  // The same holds of the bytes. What's at a place in the file has been read, written to the log
+  // and synced before anything is written there.
+  claim before io.File.write_at(_, at, new) {
+    if at < layout.undo_offset(@shape) { is_logged(@shape, at, new.size) and is_log_synced(@shape) }
+  }
+
+  // A tile's numbers are only written along with its stamp, and in its own place.
+  claim before io.File.write_at(_, at, record) {
+    if at < layout.undo_offset(@shape) {
+      any block in blocks { is_write_of(@shape, block, at, record) }
+    }
+  }
+
+  claim if succeeds {
+    every block in blocks { is_written(@shape, block) }
+  }
+
+  // No copy in the log is written over, and each starts where a recovery will look for it.
+  claim before io.File.write_at(_, at, record) {
+    if at >= layout.undo_offset(@shape) {
+      record.size == layout.record_size(@shape)
+        and (at - layout.undo_offset(@shape)) % record.size == 0
+        and every io.File.write_at(_, earlier, bytes) returned _ { earlier + bytes.size <= at }
+    }
+  }
+
+  // The log is no longer than the batch.
+  claim before io.File.write_at(_, at, record) {
+    at + record.size <= layout.undo_offset(@shape) + blocks.size * layout.record_size(@shape)
+  }
+
+  // The log is kept until the new records are synced.
+  claim before Store.drop_undo_log(_) {
+    after Store.write_in_place(_, _, _) returned _ { io.File.sync returned _ }
+  }
+
+  // Nothing but the log is cut off, and that's the last change.
+  claim before io.File.resize(_, size) { size == layout.undo_offset(@shape) and is_synced() }
+  claim before io.File.write_at(_, _, _) { io.File.resize never called }
+  claim if succeeds { is_log_dropped() }
+
+  for position, block in blocks {
+    invariant every done in 0..position {
+      is_logged(@shape, layout.record_offset(@shape, blocks[done].tile), layout.record_size(@shape))
+    }
+
+    invariant every io.File.write_at(_, at, bytes) returned _ {
+      at + bytes.size <= layout.undo_offset(@shape) + position * layout.record_size(@shape)
+    }
+
+    @copy_to_undo_log(block.tile, position)
+  }
+
+  @file.sync()
+
+  for position, block in blocks {
+    // The proof is found without this, but slowly.
+    invariant every done in 0..position { is_written(@shape, blocks[done]) }
+
+    @write_in_place(block.tile, layout.encode_record(@shape, block))
+  }
+
+  @file.sync()
+
+  @drop_undo_log()
+}
+
+// A failed sync leaves bytes that read back, but that aren't on the disk. So a tile that reads the
+// same as its copy in the log may be in either of two states:
+// - The log's sync failed. The tile is the only real copy, and mustn't be written over.
+// - An earlier rollback's sync failed. The log is the only real copy, and has to be put back again.
+// To tell them apart, a rollback marks the file before it puts anything back.
+fn Store.roll_back(self) {
+  // A tile is only overwritten if one has been already, and once the log and the mark are synced.
+  claim before io.File.write_at(_, _, _) {
+    Store.has_overwritten_a_tile returned true
+      and Store.mark_rollback returned _
+      and after Store.mark_rollback(_) returned _ { io.File.sync returned _ }
+  }
+
+  // The log is kept until the old records are synced.
+  claim before Store.drop_undo_log(_) {
+    after Store.write_in_place(_, _, _) returned _ { io.File.sync returned _ }
+  }
+
+  claim before io.File.resize(_, size) {
+    (size == layout.undo_offset(@shape) and is_synced())
+      or (last io.File.size returned whole and size >= whole)
+  }
+
+  claim if succeeds { is_log_dropped() }
+
+  if @has_overwritten_a_tile() {
+    @mark_rollback()
+    @file.sync()  // The run that wrote the log may have been killed before it could sync.
+    @each_undo_record((label, record) => @write_in_place(label.tile, record))
+  }
+
+  @file.sync()
+  @drop_undo_log()
+}
+
+// Whether a batch or a rollback that used the present log got as far as the tiles.
+fn Store.has_overwritten_a_tile(self) -> Bool {
+  if layout.is_marked(@file.size()) { return true }
+  var has_changed = false
+  @each_undo_record((label, record) => {
+    if @record_of(label.tile) != record { has_changed = true }
+  })
+
+  has_changed
+}
+
+fn Store.mark_rollback(self) { @file.resize(layout.marked_size(@file.size())) }
+
+fn Store.copy_to_undo_log(self, tile: Tile, position: Size) {
+  (_, record) = @read_record(tile)
+  @file.write_at(layout.undo_offset(@shape) + position * record.size, record)
+}
+
+fn Store.write_in_place(self, tile: Tile, record: [u8]) {
+  @file.write_at(layout.record_offset(@shape, tile), record)
+}
+
+fn Store.drop_undo_log(self) {
+  @file.resize(layout.undo_offset(@shape))
+  @file.sync()
+}
+
+fn Store.each_undo_record(self, visit: fn(Label, [u8]) fails io.Error | Damaged) {
+  size = layout.record_size(@shape)
+  var offset = layout.undo_offset(@shape)
+  while @file.read_exact(offset, size) is some(record) {
+    if layout.check_record(@shape, record) is some(label) { visit(label, record) }
+    offset += size
+  }
+}
