@@ -61,19 +61,12 @@ pub fn Progress.untouched(tiles_per_side: Length) -> Progress {
 }
 
 // Takes up the stamps that an earlier run left.
-pub fn Progress.load<E>(tiles_per_side: Length, stamp_of: fn(Tile) -> Stamp fails E) -> Progress
-    fails E {
-  var progress = Progress.untouched(tiles_per_side)
-  for row in 0..tiles_per_side {
-    for column in 0..=row {
-      tile = Tile { row, column }
-      stamp = stamp_of(tile)
-      if not stamp.suits(tile) { panic("a stamp is checked when it's read") }
-      progress.stamps.set(tile, stamp)
-    }
+pub fn Progress.of(take stamps: Triangle<Stamp>) -> Progress {
+  proved require every tile: Tile {
+    if stamps.has(tile) { stamps.at(tile).suits(tile) }
   }
 
-  progress
+  Progress { stamps }
 }
 
 pub spec fn Progress.is_finished(self, row: Int, column: Int) -> Bool {

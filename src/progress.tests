@@ -40,12 +40,11 @@ test "in any order of ready operations, each tile gets its steps once, from left
 }
 
 test "a stuck tile settles the outcome only once nothing else can run" {
-  stamps: [[Stamp; 3]; 3] = [
-    [:finished, :finished, :finished],
-    [:finished, :stuck(5), :finished],
-    [:finished, :updated(1), :updated(0)],
-  ]
-  var progress = Progress.load(3, place => stamps[place.row][place.column])
+  var stamps = Triangle.filled(3, Stamp.finished)
+  stamps.set(tile(1, 1), :stuck(5))
+  stamps.set(tile(2, 1), :updated(1))
+  stamps.set(tile(2, 2), :updated(0))
+  var progress = Progress.of(stamps)
   expect progress.outcome() == :unfinished(6, 10)
 
   progress.record(Operation { target: tile(2, 2), step: 0 }, :updated(1))

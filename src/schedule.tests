@@ -1,12 +1,14 @@
 import ./blocks { Block }
 import ./progress { Stamp }
-import ./tiles { Shape }
+import ./tiles { Shape, Triangle }
 
 fn tile(row: Int, column: Int) -> Tile { Tile { row, column } }
 
 // Only the first of four columns is finished, so each other tile is ready for its first update.
 fn choice_with(held: [Tile]) -> Operation? {
-  progress = Progress.load(4, place => if place.column == 0 { :finished } else { Stamp.updated(0) })
+  var stamps = Triangle.filled(4, Stamp.updated(0))
+  for row in 0..4 { stamps.set(tile(row, 0), :finished) }
+  progress = Progress.of(stamps)
   var cache = Cache(Shape { rows: 4, side: 1 }, 8)
   for place in held { cache.add(Block(place, progress.stamps.at(place), [1.0])) }
   next_operation(progress, cache)

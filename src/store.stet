@@ -6,7 +6,8 @@ import ./blocks { Block }
 import ./layout { Label }
 import ./pieces { Piece }
 import ./progress { Progress, Stamp }
-import ./tiles { Shape, Tile }
+import ./saved
+import ./tiles { Shape, Tile, Triangle }
 
 pub type Damaged = bad_header | cut_short | bad_tile(Tile)
 
@@ -56,15 +57,95 @@ fn Store.record_of(self, tile: Tile) -> List<u8> {
 
 // Reads every tile's stamp. A tile that's in the undo log has the stamp that it will go back to.
 pub fn Store.progress(self) -> Progress {
-  var undone = Map<Tile, Stamp>()
-  @each_undo_record((label, _) => { undone[label.tile] = label.stamp })
+  claim never uses files except [files.read]
+  claim if succeeds { result.stamps.rows.size == @shape.tiles_per_side() }
 
-  Progress.load(@shape.tiles_per_side(), tile => {
-    if undone.get(tile) is some(stamp) { return stamp }
-    end = layout.record_offset(@shape, tile) + layout.record_size(@shape)
-    bytes = @bytes_at(end - layout.label_size, layout.label_size)
-    label_of(tile, layout.decode_label(@shape, bytes)).stamp
-  })
+  // Each stamp is the one on the record that its tile resumes from.
+  claim every contents: List<u8>, tile: Tile {
+    if succeeds and io.holds(@file.name, contents) and @shape.has(tile) {
+      record = saved.record_of(@shape, contents, tile)
+      saved.is_stamped(@shape, record, tile, result.stamps.at(tile))
+    }
+  }
+
+  undone = @stamps_in_undo_log()
+  var stamps = Triangle.filled(@shape.tiles_per_side(), Stamp.updated(0))
+  for row in 0..@shape.tiles_per_side() {
+    for column in 0..row + 1 {
+      invariant stamps.rows.size == @shape.tiles_per_side()
+      invariant every other: Tile {
+        if stamps.has(other) { stamps.at(other).suits(other) }
+      }
+
+      invariant every contents: List<u8>, seen: Tile {
+        if io.holds(@file.name, contents) and (seen.row, seen.column) < (row, column) {
+          saved.is_stamped(@shape, saved.record_of(@shape, contents, seen), seen, stamps.at(seen))
+        }
+      }
+
+      tile = Tile { row, column }
+      stamp = undone.get(tile) else @stamp_in_place(tile)
+      if not stamp.suits(tile) { panic("a stamp is checked when it's read") }
+      prove every contents: List<u8> {
+        if io.holds(@file.name, contents) {
+          saved.is_stamped(@shape, saved.record_of(@shape, contents, tile), tile, stamp)
+        }
+      }
+
+      stamps.set(tile, stamp)
+    }
+  }
+
+  Progress.of(stamps)
+}
+
+fn Store.stamp_in_place(self, tile: Tile) -> Stamp {
+  claim every contents: List<u8> {
+    if succeeds and io.holds(@file.name, contents) {
+      saved.is_stamped(@shape, saved.in_place(@shape, contents, tile), tile, result)
+    }
+  }
+
+  end = layout.record_offset(@shape, tile) + layout.record_size(@shape)
+  bytes = @bytes_at(end - layout.label_size, layout.label_size)
+  label_of(tile, layout.decode_label(@shape, bytes)).stamp
+}
+
+fn Store.stamps_in_undo_log(self) -> Map<Tile, Stamp> {
+  claim every contents: List<u8> {
+    if succeeds and io.holds(@file.name, contents) {
+      saved.has_stamps_of_log(@shape, contents, saved.slots(@shape, contents), result)
+    }
+  }
+
+  var stamps = Map<Tile, Stamp>()
+  for slot in 0..@undo_slots() {
+    invariant every contents: List<u8> {
+      if io.holds(@file.name, contents) { saved.has_stamps_of_log(@shape, contents, slot, stamps) }
+    }
+
+    if layout.check_record(@shape, @read_undo_slot(slot)) is some(label) {
+      stamps[label.tile] = label.stamp
+    }
+  }
+
+  stamps
+}
+
+// Returns how many whole records the undo log has, intact or not.
+fn Store.undo_slots(self) -> Size {
+  max(0, @file.size() - layout.undo_offset(@shape)) / layout.record_size(@shape)
+}
+
+fn Store.read_undo_slot(self, slot: Size) -> List<u8> {
+  claim every contents: List<u8> {
+    if succeeds and io.holds(@file.name, contents) {
+      result == saved.in_log(@shape, contents, slot)
+    }
+  }
+
+  size = layout.record_size(@shape)
+  @bytes_at(layout.undo_offset(@shape) + slot * size, size)
 }
 
 pub fn Store.read_block(self, tile: Tile) -> Block {

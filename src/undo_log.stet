@@ -142,10 +142,14 @@ fn Store.roll_back(self) {
 
   claim if succeeds { is_log_dropped() }
 
+  slots = @undo_slots()
   if @has_overwritten_a_tile() {
     @mark_rollback()
     @file.sync()  // The run that wrote the log may have been killed before it could sync.
-    @each_undo_record((label, record) => @write_in_place(label.tile, record))
+    for slot in 0..slots {
+      record = @read_undo_slot(slot)
+      if layout.check_record(@shape, record) is some(label) { @write_in_place(label.tile, record) }
+    }
   }
 
   @file.sync()
@@ -155,12 +159,14 @@ fn Store.roll_back(self) {
 // Whether a batch or a rollback that used the present log got as far as the tiles.
 fn Store.has_overwritten_a_tile(self) -> Bool {
   if layout.is_marked(@file.size()) { return true }
-  var has_changed = false
-  @each_undo_record((label, record) => {
-    if @record_of(label.tile) != record { has_changed = true }
-  })
+  for slot in 0..@undo_slots() {
+    record = @read_undo_slot(slot)
+    if layout.check_record(@shape, record) is some(label) and @record_of(label.tile) != record {
+      return true
+    }
+  }
 
-  has_changed
+  false
 }
 
 fn Store.mark_rollback(self) { @file.resize(layout.marked_size(@file.size())) }
@@ -177,13 +183,4 @@ fn Store.write_in_place(self, tile: Tile, record: [u8]) {
 fn Store.drop_undo_log(self) {
   @file.resize(layout.undo_offset(@shape))
   @file.sync()
-}
-
-fn Store.each_undo_record(self, visit: fn(Label, [u8]) fails io.Error | Damaged) {
-  size = layout.record_size(@shape)
-  var offset = layout.undo_offset(@shape)
-  while @file.read_exact(offset, size) is some(record) {
-    if layout.check_record(@shape, record) is some(label) { visit(label, record) }
-    offset += size
-  }
 }

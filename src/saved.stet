@@ -1,0 +1,77 @@
+// What the bytes of a matrix file mean, wherever a run stopped. Only claims use this.
+import ./layout
+import ./progress { Stamp }
+import ./tiles { Shape, Tile }
+
+pub spec fn record_at(shape: Shape, contents: [u8], offset: Int) -> [u8] {
+  end = offset + layout.record_size(shape)
+  if 0 <= offset and end <= contents.size { contents[offset..end] } else { [] }
+}
+
+pub spec fn in_place(shape: Shape, contents: [u8], tile: Tile) -> [u8] {
+  if shape.has(tile) {
+    record_at(shape, contents, layout.record_offset(shape, tile))
+  } else {
+    []
+  }
+}
+
+pub spec fn in_log(shape: Shape, contents: [u8], slot: Int) -> [u8] {
+  record_at(shape, contents, layout.undo_offset(shape) + slot * layout.record_size(shape))
+}
+
+// How many whole records the undo log has room for.
+pub spec fn slots(shape: Shape, contents: [u8]) -> Int {
+  max(0, contents.size - layout.undo_offset(shape)) / layout.record_size(shape)
+}
+
+pub spec fn is_intact(shape: Shape, record: [u8], tile: Tile) -> Bool {
+  record.size <= Size.max_items()
+    and layout.check_record(shape, record) is some(label)
+    and label.tile == tile
+}
+
+// Returns the last of the log's first `count` slots that has an intact copy of this tile.
+pub spec fn last_copy(shape: Shape, contents: [u8], tile: Tile, count: Int) -> Int? {
+  decreases count
+
+  if count <= 0 { return none }
+  if is_intact(shape, in_log(shape, contents, count - 1), tile) { return count - 1 }
+  last_copy(shape, contents, tile, count - 1)
+}
+
+// Returns the record that a tile resumes from.
+pub spec fn record_of(shape: Shape, contents: [u8], tile: Tile) -> [u8] {
+  opaque
+
+  match last_copy(shape, contents, tile, slots(shape, contents)) {
+    some(slot) => in_log(shape, contents, slot)
+    none => in_place(shape, contents, tile)
+  }
+}
+
+// Whether this record ends with an intact label, for this tile and with this stamp.
+pub spec fn is_stamped(shape: Shape, record: [u8], tile: Tile, stamp: Stamp) -> Bool {
+  opaque
+
+  record.size == layout.record_size(shape)
+    and layout.decode_label(shape, record[record.size - layout.label_size..]) is some(label)
+    and label.tile == tile
+    and label.stamp == stamp
+}
+
+// Whether `stamps` has just the tiles in the log's first `count` slots, with the stamps there.
+pub spec fn has_stamps_of_log(
+  shape: Shape,
+  contents: [u8],
+  count: Int,
+  stamps: Map<Tile, Stamp>,
+) -> Bool {
+  every tile: Tile {
+    match last_copy(shape, contents, tile, count) {
+      some(slot) => stamps.get(tile) is some(stamp)
+        and is_stamped(shape, in_log(shape, contents, slot), tile, stamp)
+      none => not stamps.has(tile)
+    }
+  }
+}
