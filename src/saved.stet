@@ -33,6 +33,14 @@ pub spec fn is_intact(shape: Shape, record: [u8], tile: Tile) -> Bool {
 
 // Returns the last of the log's first `count` slots that has an intact copy of this tile.
 pub spec fn last_copy(shape: Shape, contents: [u8], tile: Tile, count: Int) -> Int? {
+  claim if result is some(slot) {
+    0 <= slot < count and is_intact(shape, in_log(shape, contents, slot), tile)
+  }
+
+  claim if result is none {
+    every slot in 0..count { not is_intact(shape, in_log(shape, contents, slot), tile) }
+  }
+
   decreases count
 
   if count <= 0 { return none }
@@ -74,4 +82,39 @@ pub spec fn has_stamps_of_log(
       none => not stamps.has(tile)
     }
   }
+}
+
+// Whether each intact copy in the log's first `count` slots is the same as its tile.
+pub spec fn matches_log(shape: Shape, contents: [u8], count: Int) -> Bool {
+  every slot in 0..count, tile: Tile {
+    record = in_log(shape, contents, slot)
+    if is_intact(shape, record, tile) { in_place(shape, contents, tile) == record }
+  }
+}
+
+// Whether two records have the same numbers and label. No checksum covers the padding between
+// those.
+spec fn is_same(shape: Shape, a: [u8], b: [u8]) -> Bool {
+  a.size == b.size and every at in 0..a.size {
+    if at < layout.numbers_size(shape) or at >= a.size - layout.label_size { a[at] == b[at] }
+  }
+}
+
+// A crash can't change what a tile resumes from. `before` is a file with no undo log, and `after`
+// is what a batch or its rollback has made of it, however their writes were lost, torn or garbled.
+pub proof fn crash_changes_nothing(shape: Shape, before: [u8], after: [u8], tile: Tile) {
+  require before.size == layout.undo_offset(shape)
+
+  // A copy in the log that's intact is a true copy. A torn one fails its checksum.
+  require every slot in 0..slots(shape, after) {
+    if is_intact(shape, in_log(shape, after, slot), tile) {
+      is_same(shape, in_log(shape, after, slot), in_place(shape, before, tile))
+    }
+  }
+
+  // The tile hasn't been touched, unless it has such a copy.
+  require in_place(shape, after, tile) == in_place(shape, before, tile)
+    or any slot in 0..slots(shape, after) { is_intact(shape, in_log(shape, after, slot), tile) }
+
+  claim is_same(shape, record_of(shape, after, tile), record_of(shape, before, tile))
 }

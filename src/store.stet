@@ -32,6 +32,11 @@ pub fn open_to_read(path: Path) -> Store {
 
 // Takes the file for this process alone, and undoes a batch that an earlier run didn't complete.
 pub fn open_to_edit(path: Path) -> Store {
+  claim if succeeds { Store.roll_back returned _ }
+  claim before Store.roll_back(_) {
+    any io.File.lock(_, _, is_shared) returned _ { not is_shared }
+  }
+
   file = io.open_to_write(path, create: false)
   file.lock(wait: 0s)
   store = Store.of(file)

@@ -28,6 +28,12 @@ spec fn is_written(shape: Shape, block: Block) -> Bool {
   any io.File.write_at(_, at, record) returned _ { is_write_of(shape, block, at, record) }
 }
 
+spec fn is_put_back(shape: Shape, tile: Tile, record: [u8]) -> Bool {
+  any io.File.write_at(_, at, bytes) returned _ {
+    shape.has(tile) and at == layout.record_offset(shape, tile) and bytes == record
+  }
+}
+
 spec fn is_log_synced(shape: Shape) -> Bool {
   after io.File.write_at(_, at, _) returned _ {
     at < layout.undo_offset(shape) or io.File.sync returned _
@@ -130,6 +136,25 @@ fn Store.roll_back(self) {
       and after Store.mark_rollback(_) returned _ { io.File.sync returned _ }
   }
 
+  // It only writes intact copies from the log, each in its own tile's place.
+  claim before io.File.write_at(_, at, record) {
+    layout.check_record(@shape, record) is some(label)
+      and at == layout.record_offset(@shape, label.tile)
+      and last Store.read_undo_slot returned copied
+      and copied == record
+  }
+
+  // The log is kept until each tile's place has the record that the tile resumes from. All that's
+  // read after the first change is in the log, which isn't changed.
+  claim before Store.drop_undo_log(_) {
+    every contents: List<u8>, tile: Tile {
+      if io.holds(@file.name, contents) and @shape.has(tile) {
+        record = saved.record_of(@shape, contents, tile)
+        saved.in_place(@shape, contents, tile) == record or is_put_back(@shape, tile, record)
+      }
+    }
+  }
+
   // The log is kept until the old records are synced.
   claim before Store.drop_undo_log(_) {
     after Store.write_in_place(_, _, _) returned _ { io.File.sync returned _ }
@@ -147,6 +172,13 @@ fn Store.roll_back(self) {
     @mark_rollback()
     @file.sync()  // The run that wrote the log may have been killed before it could sync.
     for slot in 0..slots {
+      invariant every contents: List<u8>, tile: Tile {
+        if io.holds(@file.name, contents)
+            and saved.last_copy(@shape, contents, tile, slot) is some(done) {
+          is_put_back(@shape, tile, saved.in_log(@shape, contents, done))
+        }
+      }
+
       record = @read_undo_slot(slot)
       if layout.check_record(@shape, record) is some(label) { @write_in_place(label.tile, record) }
     }
@@ -158,8 +190,20 @@ fn Store.roll_back(self) {
 
 // Whether a batch or a rollback that used the present log got as far as the tiles.
 fn Store.has_overwritten_a_tile(self) -> Bool {
+  claim every contents: List<u8> {
+    if succeeds and io.holds(@file.name, contents) {
+      result
+        == (layout.is_marked(contents.size)
+          or not saved.matches_log(@shape, contents, saved.slots(@shape, contents)))
+    }
+  }
+
   if layout.is_marked(@file.size()) { return true }
   for slot in 0..@undo_slots() {
+    invariant every contents: List<u8> {
+      if io.holds(@file.name, contents) { saved.matches_log(@shape, contents, slot) }
+    }
+
     record = @read_undo_slot(slot)
     if layout.check_record(@shape, record) is some(label) and @record_of(label.tile) != record {
       return true
@@ -169,7 +213,13 @@ fn Store.has_overwritten_a_tile(self) -> Bool {
   false
 }
 
-fn Store.mark_rollback(self) { @file.resize(layout.marked_size(@file.size())) }
+fn Store.mark_rollback(self) {
+  claim if succeeds {
+    any io.File.resize(_, size) returned _ { size % 2 == 1 }
+  }
+
+  @file.resize(layout.marked_size(@file.size()))
+}
 
 fn Store.copy_to_undo_log(self, tile: Tile, position: Size) {
   (_, record) = @read_record(tile)
