@@ -2,8 +2,9 @@
 // both at once, so a stamp always says which updates the numbers have had.
 //
 // Each operation tests its own operands, whatever the scheduler believes about them.
+import ./history { History }
 import ./kernels
-import ./progress { Stamp }
+import ./progress { Operation, Stamp }
 import ./tiles { Shape, Tile }
 
 pub type Block {
@@ -30,6 +31,11 @@ pub fn Block.update(edit self, left: Block, right: Block, shape: Shape) {
   require right.is_factor_at(@tile.column, left.tile.column)
 
   claim @tile == old @tile and @stamp is :updated(count) and count == left.tile.column + 1
+  claim every run: History {
+    if run.obeys(shape, Operation { target: @tile, step: left.tile.column }) and shape.has(@tile) {
+      if run.has(old self) and run.has(left) and run.has(right) { run.has(self) }
+    }
+  }
 
   kernels.subtract_product(edit @numbers, left.numbers, right.numbers, shape.side)
   @stamp = :updated(left.tile.column + 1)
@@ -41,6 +47,11 @@ pub fn Block.solve(edit self, diagonal: Block, shape: Shape) {
   require diagonal.is_factor_at(@tile.column, @tile.column)
 
   claim @tile == old @tile and @stamp is :finished
+  claim every run: History {
+    if run.obeys(shape, Operation { target: @tile, step: @tile.column }) and shape.has(@tile) {
+      if run.has(old self) and run.has(diagonal) { run.has(self) }
+    }
+  }
 
   kernels.solve(edit @numbers, diagonal.numbers, shape.side)
   @stamp = :finished
@@ -51,6 +62,11 @@ pub fn Block.factor(edit self, shape: Shape) {
   require @stamp == :updated(@tile.column), @tile.is_diagonal()
 
   claim @tile == old @tile and @stamp is :finished | :stuck(_)
+  claim every run: History {
+    if run.obeys(shape, Operation { target: @tile, step: @tile.column }) {
+      if run.has(old self) { run.has(self) }
+    }
+  }
 
   bad_row = kernels.factor(edit @numbers, shape.side, shape.rows_in(@tile))
   @stamp = if bad_row is some(row) { :stuck(shape.first_row(@tile) + row) } else { :finished }

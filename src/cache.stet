@@ -1,5 +1,6 @@
 // The tiles that are in memory.
 import ./blocks { Block }
+import ./history { History }
 import ./progress { Operation, Stamp }
 import ./tiles { Shape, Tile, Triangle }
 
@@ -29,6 +30,10 @@ pub type Cache {
 
 pub fn Cache.new(shape: Shape, capacity: Capacity) -> Cache {
   Cache { shape, capacity, is_held: Triangle.filled(shape.tiles_per_side(), false) }
+}
+
+pub spec fn Cache.follows(self, run: History) -> Bool {
+  every _, entry in @entries { run.has(entry.block) }
 }
 
 pub fn Cache.is_full(self) -> Bool { @entries.size == @capacity }
@@ -74,6 +79,9 @@ pub fn Cache.oldest_spare(self, operation: Operation) -> Tile {
 // Runs an operation whose tiles are all in memory, and returns its target's new stamp.
 pub fn Cache.run(edit self, operation: Operation) -> Stamp {
   claim operation.can_leave(result)
+  claim every run: History {
+    if run.is_undisturbed(@shape) and (old self).follows(run) { @follows(run) }
+  }
 
   var block = (@entries.swap_remove(operation.target) else panic("the target was read")).block
   if block.tile != operation.target or block.stamp != :updated(operation.step) {

@@ -5,17 +5,33 @@
 import ./blocks { Block }
 import ./budget
 import ./cache { Cache, Capacity }
+import ./history { History }
 import ./progress { Operation, Outcome }
 import ./schedule
 import ./store { Store }
-import ./tiles { Tile }
+import ./tiles { Shape, Tile }
 
 pub type Event = read_in(Tile) | ran(Operation) | saved(Tile) | dropped(Tile)
+
+// Whether this is an undisturbed run's history, which has had every tile that's been read so far.
+spec fn reads_follow(run: History, shape: Shape) -> Bool {
+  run.is_undisturbed(shape) and every Store.read_block(_, _) returned block { run.has(block) }
+}
 
 pub fn factor(store: Store, capacity: Capacity, report: fn(Event)) -> Outcome {
   // Only what the scheduler has just chosen is run.
   claim before Cache.run(_, operation) {
     last schedule.next_operation returned chosen and chosen == operation
+  }
+
+  // Wherever a run resumes, and whatever its memory, it saves what an undisturbed run has at the
+  // same stamps, as long as that's what it reads.
+  claim before Store.overwrite(_, blocks) {
+    every run: History {
+      if reads_follow(run, store.shape) {
+        every block in blocks { run.has(block) }
+      }
+    }
   }
 
   // A run that succeeds has left nothing that's ready.
@@ -26,6 +42,11 @@ pub fn factor(store: Store, capacity: Capacity, report: fn(Event)) -> Outcome {
   // This goes on past a stuck tile, since stopping there would leave a file that depends on the
   // order of the operations, and so on interruptions.
   while schedule.next_operation(progress, cache) is some(operation) {
+    invariant cache.shape == store.shape
+    invariant every run: History {
+      if reads_follow(run, store.shape) { cache.follows(run) }
+    }
+
     fetch(store, edit cache, operation, report)
     progress.record(operation, cache.run(operation))
     report(:ran(operation))
@@ -33,6 +54,10 @@ pub fn factor(store: Store, capacity: Capacity, report: fn(Event)) -> Outcome {
   }
 
   for batch in unsaved(cache, cache.by_age()).chunks(budget.batch_limit(store.shape)) {
+    invariant every run: History {
+      if reads_follow(run, store.shape) { cache.follows(run) }
+    }
+
     save(store, edit cache, batch, report)
   }
 
@@ -41,7 +66,23 @@ pub fn factor(store: Store, capacity: Capacity, report: fn(Event)) -> Outcome {
 
 // Reads the tiles that an operation lacks.
 fn fetch(store: Store, edit cache: Cache, operation: Operation, report: fn(Event)) {
+  claim every run: History {
+    if (old cache).follows(run) and reads_follow(run, store.shape) { cache.follows(run) }
+  }
+
+  claim before Store.overwrite(_, blocks) {
+    every run: History {
+      if (old cache).follows(run) and reads_follow(run, store.shape) {
+        every block in blocks { run.has(block) }
+      }
+    }
+  }
+
   for tile in [operation.target, operation.left(), operation.right()] {
+    invariant every run: History {
+      if (old cache).follows(run) and reads_follow(run, store.shape) { cache.follows(run) }
+    }
+
     if cache.entries.has(tile) { continue }
     if cache.is_full() {
       drop(store, edit cache, cache.oldest_spare(operation), report)
@@ -53,6 +94,10 @@ fn fetch(store: Store, edit cache: Cache, operation: Operation, report: fn(Event
 }
 
 fn drop(store: Store, edit cache: Cache, tile: Tile, report: fn(Event)) {
+  claim every run: History {
+    if (old cache).follows(run) { cache.follows(run) }
+  }
+
   if not cache.entry(tile).is_saved {
     // The other old tiles will be dropped soon, so they share this one's syncs. The recent ones
     // are probably about to change again.
@@ -68,6 +113,10 @@ fn drop(store: Store, edit cache: Cache, tile: Tile, report: fn(Event)) {
 // A finished tile is written just once, so saving it early costs nothing. Without this, a run with
 // memory for the whole matrix would lose all its work in a crash.
 fn save_finished(store: Store, edit cache: Cache, report: fn(Event)) {
+  claim every run: History {
+    if (old cache).follows(run) { cache.follows(run) }
+  }
+
   limit = budget.batch_limit(store.shape)
   finished = cache.entries.filter_map((tile, entry) => {
     if not entry.is_saved and entry.block.stamp is :finished { tile } else { none }
@@ -83,10 +132,35 @@ fn unsaved(cache: Cache, tiles: [Tile]) -> List<Tile> {
 fn save(store: Store, edit cache: Cache, batch: [Tile], report: fn(Event)) {
   require batch.size <= budget.batch_limit(store.shape)
 
+  claim every run: History {
+    if (old cache).follows(run) { cache.follows(run) }
+  }
+
+  claim before Store.overwrite(_, blocks) {
+    every run: History {
+      if (old cache).follows(run) {
+        every block in blocks { run.has(block) }
+      }
+    }
+  }
+
   var blocks = List<read Block>()
-  for tile in batch { blocks.push(cache.entry(tile).block) }
+  for tile in batch {
+    invariant every run: History {
+      if cache.follows(run) {
+        every block in blocks { run.has(block) }
+      }
+    }
+
+    blocks.push(cache.entry(tile).block)
+  }
+
   store.overwrite(blocks)
   for tile in batch {
+    invariant every run: History {
+      if (old cache).follows(run) { cache.follows(run) }
+    }
+
     cache.mark_saved(tile)
     report(:saved(tile))
   }
