@@ -23,6 +23,7 @@ pub type Cache {
   uses_so_far: Int = 0,
 }
   claim @entries.size <= @capacity
+  claim every tile, entry in @entries { entry.block.tile == tile }
   claim @is_held.rows.size == @shape.tiles_per_side()
   claim every tile: Tile {
     @entries.has(tile) == (@is_held.has(tile) and @is_held.at(tile))
@@ -34,6 +35,12 @@ pub fn Cache.new(shape: Shape, capacity: Capacity) -> Cache {
 
 pub spec fn Cache.follows(self, run: History) -> Bool {
   every _, entry in @entries { run.has(entry.block) }
+}
+
+pub spec fn Cache.unsaved_stamp(self, tile: Tile) -> Stamp? {
+  opaque
+
+  if @entries.get(tile) is some(entry) and not entry.is_saved { entry.block.stamp } else { none }
 }
 
 pub fn Cache.is_full(self) -> Bool { @entries.size == @capacity }
@@ -64,7 +71,11 @@ pub fn Cache.mark_saved(edit self, tile: Tile) {
 }
 
 // Returns the tiles in memory, starting with the one that has gone unused the longest.
-pub fn Cache.by_age(self) -> List<Tile> { @entries.keys().sorted_by(tile => @entry(tile).last_use) }
+pub fn Cache.by_age(self) -> List<Tile> {
+  claim every tile, _ in @entries { result.has(tile) }
+
+  @entries.keys().sorted_by(tile => @entry(tile).last_use)
+}
 
 // Returns the tile to give up so that `operation` can run.
 pub fn Cache.oldest_spare(self, operation: Operation) -> Tile {
@@ -79,6 +90,11 @@ pub fn Cache.oldest_spare(self, operation: Operation) -> Tile {
 // Runs an operation whose tiles are all in memory, and returns its target's new stamp.
 pub fn Cache.run(edit self, operation: Operation) -> Stamp {
   claim operation.can_leave(result)
+  claim every tile: Tile {
+    @unsaved_stamp(tile)
+      == if tile == operation.target { some(result) } else { (old self).unsaved_stamp(tile) }
+  }
+
   claim every run: History {
     if run.is_undisturbed(@shape) and (old self).follows(run) { @follows(run) }
   }

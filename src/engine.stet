@@ -6,7 +6,7 @@ import ./blocks { Block }
 import ./budget
 import ./cache { Cache, Capacity }
 import ./history { History }
-import ./progress { Operation, Outcome }
+import ./progress { Operation, Outcome, Progress, Stamp }
 import ./schedule
 import ./store { Store }
 import ./tiles { Shape, Tile }
@@ -16,6 +16,37 @@ pub type Event = read_in(Tile) | ran(Operation) | saved(Tile) | dropped(Tile)
 // Whether this is an undisturbed run's history, which has had every tile that's been read so far.
 spec fn reads_follow(run: History, shape: Shape) -> Bool {
   run.is_undisturbed(shape) and every Store.read_block(_, _) returned block { run.has(block) }
+}
+
+// Whether the file had this stamp on the tile when the run began, or the run has saved it since.
+spec fn is_in_file(tile: Tile, stamp: Stamp) -> Bool {
+  (any Store.progress(_) returned found {
+    found.stamps.has(tile) and found.stamps.at(tile) == stamp
+  }) or was_saved(tile, stamp)
+}
+
+spec fn was_saved(tile: Tile, stamp: Stamp) -> Bool {
+  any Store.overwrite(_, blocks) returned _ {
+    any block in blocks { block.tile == tile and block.stamp == stamp }
+  }
+}
+
+// Whether each tile that was waiting to be saved still is, or has been saved.
+spec fn loses_nothing(earlier: Cache, later: Cache) -> Bool {
+  every tile: Tile {
+    if earlier.unsaved_stamp(tile) is some(stamp) {
+      later.unsaved_stamp(tile) == stamp or was_saved(tile, stamp)
+    }
+  }
+}
+
+spec fn accounts_for(progress: Progress, cache: Cache) -> Bool {
+  every tile: Tile {
+    if progress.stamps.has(tile) {
+      stamp = progress.stamps.at(tile)
+      cache.unsaved_stamp(tile) == stamp or is_in_file(tile, stamp)
+    }
+  }
 }
 
 pub fn factor(store: Store, capacity: Capacity, report: fn(Event)) -> Outcome {
@@ -34,6 +65,13 @@ pub fn factor(store: Store, capacity: Capacity, report: fn(Event)) -> Outcome {
     }
   }
 
+  // The answer is only "factored" once every tile is finished in the file, and not just in memory.
+  claim if succeeds and result is :factored {
+    every tile: Tile {
+      if store.shape.has(tile) { is_in_file(tile, :finished) }
+    }
+  }
+
   // A run that succeeds has left nothing that's ready.
   claim if succeeds { last schedule.next_operation returned none }
 
@@ -43,29 +81,26 @@ pub fn factor(store: Store, capacity: Capacity, report: fn(Event)) -> Outcome {
   // order of the operations, and so on interruptions.
   while schedule.next_operation(progress, cache) is some(operation) {
     invariant cache.shape == store.shape
+    invariant accounts_for(progress, cache)
     invariant every run: History {
       if reads_follow(run, store.shape) { cache.follows(run) }
     }
 
     fetch(store, edit cache, operation, report)
+    prove accounts_for(progress, cache)
     progress.record(operation, cache.run(operation))
+    prove accounts_for(progress, cache)
     report(:ran(operation))
     if operation.is_last() { save_finished(store, edit cache, report) }
   }
 
-  for batch in unsaved(cache, cache.by_age()).chunks(budget.batch_limit(store.shape)) {
-    invariant every run: History {
-      if reads_follow(run, store.shape) { cache.follows(run) }
-    }
-
-    save(store, edit cache, batch, report)
-  }
-
+  save_rest(store, edit cache, report)
   progress.outcome()
 }
 
 // Reads the tiles that an operation lacks.
 fn fetch(store: Store, edit cache: Cache, operation: Operation, report: fn(Event)) {
+  claim if succeeds { loses_nothing(old cache, cache) }
   claim every run: History {
     if (old cache).follows(run) and reads_follow(run, store.shape) { cache.follows(run) }
   }
@@ -79,6 +114,7 @@ fn fetch(store: Store, edit cache: Cache, operation: Operation, report: fn(Event
   }
 
   for tile in [operation.target, operation.left(), operation.right()] {
+    invariant loses_nothing(old cache, cache)
     invariant every run: History {
       if (old cache).follows(run) and reads_follow(run, store.shape) { cache.follows(run) }
     }
@@ -94,6 +130,7 @@ fn fetch(store: Store, edit cache: Cache, operation: Operation, report: fn(Event
 }
 
 fn drop(store: Store, edit cache: Cache, tile: Tile, report: fn(Event)) {
+  claim if succeeds { loses_nothing(old cache, cache) }
   claim every run: History {
     if (old cache).follows(run) { cache.follows(run) }
   }
@@ -113,6 +150,7 @@ fn drop(store: Store, edit cache: Cache, tile: Tile, report: fn(Event)) {
 // A finished tile is written just once, so saving it early costs nothing. Without this, a run with
 // memory for the whole matrix would lose all its work in a crash.
 fn save_finished(store: Store, edit cache: Cache, report: fn(Event)) {
+  claim if succeeds { loses_nothing(old cache, cache) }
   claim every run: History {
     if (old cache).follows(run) { cache.follows(run) }
   }
@@ -125,12 +163,47 @@ fn save_finished(store: Store, edit cache: Cache, report: fn(Event)) {
   if finished.size >= limit { save(store, edit cache, finished[..limit], report) }
 }
 
+fn save_rest(store: Store, edit cache: Cache, report: fn(Event)) {
+  claim if succeeds {
+    loses_nothing(old cache, cache) and every tile: Tile { cache.unsaved_stamp(tile) is none }
+  }
+
+  waiting = unsaved(cache, cache.by_age())
+  var start = 0
+  while start < waiting.size {
+    invariant 0 <= start <= waiting.size and loses_nothing(old cache, cache)
+    invariant every run: History {
+      if (old cache).follows(run) { cache.follows(run) }
+    }
+
+    invariant every tile: Tile {
+      if cache.unsaved_stamp(tile) is not none { waiting[start..].has(tile) }
+    }
+
+    batch = waiting[start..].first_items(budget.batch_limit(store.shape))
+    save(store, edit cache, batch, report)
+    start += batch.size
+  }
+}
+
 fn unsaved(cache: Cache, tiles: [Tile]) -> List<Tile> {
+  claim every tile in tiles {
+    if cache.unsaved_stamp(tile) is not none { result.has(tile) }
+  }
+
   tiles.filter(tile => not cache.entry(tile).is_saved)
 }
 
 fn save(store: Store, edit cache: Cache, batch: [Tile], report: fn(Event)) {
   require batch.size <= budget.batch_limit(store.shape)
+
+  claim if succeeds { loses_nothing(old cache, cache) }
+  claim if succeeds {
+    every tile: Tile {
+      cache.unsaved_stamp(tile)
+        == if batch.has(tile) { none } else { (old cache).unsaved_stamp(tile) }
+    }
+  }
 
   claim every run: History {
     if (old cache).follows(run) { cache.follows(run) }
@@ -145,7 +218,14 @@ fn save(store: Store, edit cache: Cache, batch: [Tile], report: fn(Event)) {
   }
 
   var blocks = List<read Block>()
-  for tile in batch {
+  for at, tile in batch {
+    invariant blocks.size == at
+    invariant every done in 0..at {
+      cache.entries.get(batch[done]) is some(entry)
+        and blocks[done].tile == batch[done]
+        and blocks[done].stamp == entry.block.stamp
+    }
+
     invariant every run: History {
       if cache.follows(run) {
         every block in blocks { run.has(block) }
@@ -156,7 +236,16 @@ fn save(store: Store, edit cache: Cache, batch: [Tile], report: fn(Event)) {
   }
 
   store.overwrite(blocks)
-  for tile in batch {
+  prove every tile in batch {
+    if (old cache).unsaved_stamp(tile) is some(stamp) { was_saved(tile, stamp) }
+  }
+
+  for at, tile in batch {
+    invariant every other: Tile {
+      cache.unsaved_stamp(other)
+        == if batch[..at].has(other) { none } else { (old cache).unsaved_stamp(other) }
+    }
+
     invariant every run: History {
       if (old cache).follows(run) { cache.follows(run) }
     }

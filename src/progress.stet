@@ -110,6 +110,7 @@ pub fn Progress.record(edit self, operation: Operation, stamp: Stamp) {
 
   // No operation is skipped or repeated: the target moves on by one, and no other tile moves.
   claim @stamps.rows.size == old @stamps.rows.size
+  claim @stamps.at(operation.target) == stamp
   claim @stamps.at(operation.target).operations_done(operation.target)
     == (old @stamps).at(operation.target).operations_done(operation.target) + 1
   claim every tile: Tile {
