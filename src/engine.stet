@@ -55,6 +55,15 @@ pub fn factor(store: Store, capacity: Capacity, report: fn(Event)) -> Outcome {
     last schedule.next_operation returned chosen and chosen == operation
   }
 
+  // Tiles are only read for the operation that's been chosen, from the cache that it was chosen
+  // for.
+  claim never uses Store.read_block except [fetch]
+  claim before fetch(_, held, operation, _) {
+    last schedule.next_operation(_, counted) returned chosen
+      and chosen == operation
+      and identical(counted, held)
+  }
+
   // Wherever a run resumes, and whatever its memory, it saves what an undisturbed run has at the
   // same stamps, as long as that's what it reads.
   claim before Store.overwrite(_, blocks) {
@@ -71,6 +80,9 @@ pub fn factor(store: Store, capacity: Capacity, report: fn(Event)) -> Outcome {
       if store.shape.has(tile) { is_in_file(tile, :finished) }
     }
   }
+
+  // The undo log stays a small part of the file.
+  claim before Store.overwrite(_, blocks) { blocks.size <= budget.batch_limit(store.shape) }
 
   // A run that succeeds has left nothing that's ready.
   claim if succeeds { last schedule.next_operation returned none }
@@ -100,6 +112,11 @@ pub fn factor(store: Store, capacity: Capacity, report: fn(Event)) -> Outcome {
 
 // Reads the tiles that an operation lacks.
 fn fetch(store: Store, edit cache: Cache, operation: Operation, report: fn(Event)) {
+  // It reads just as many tiles as the scheduler counted.
+  claim if succeeds {
+    Store.read_block.calls.size == schedule.tiles_to_read(old cache, operation)
+  }
+
   claim if succeeds { loses_nothing(old cache, cache) }
   claim every run: History {
     if (old cache).follows(run) and reads_follow(run, store.shape) { cache.follows(run) }
@@ -113,7 +130,16 @@ fn fetch(store: Store, edit cache: Cache, operation: Operation, report: fn(Event
     }
   }
 
-  for tile in [operation.target, operation.left(), operation.right()] {
+  needed = [operation.target, operation.left(), operation.right()]
+  for at, tile in needed {
+    invariant every other: Tile {
+      if operation.needs(other) {
+        cache.entries.has(other) == ((old cache).entries.has(other) or needed[..at].has(other))
+      }
+    }
+
+    invariant Store.read_block.calls.size + schedule.tiles_to_read(cache, operation)
+      == schedule.tiles_to_read(old cache, operation)
     invariant loses_nothing(old cache, cache)
     invariant every run: History {
       if (old cache).follows(run) and reads_follow(run, store.shape) { cache.follows(run) }
@@ -130,6 +156,12 @@ fn fetch(store: Store, edit cache: Cache, operation: Operation, report: fn(Event
 }
 
 fn drop(store: Store, edit cache: Cache, tile: Tile, report: fn(Event)) {
+  claim if succeeds {
+    every other: Tile {
+      cache.entries.has(other) == ((old cache).entries.has(other) and other != tile)
+    }
+  }
+
   claim if succeeds { loses_nothing(old cache, cache) }
   claim every run: History {
     if (old cache).follows(run) { cache.follows(run) }
@@ -196,7 +228,9 @@ fn unsaved(cache: Cache, tiles: [Tile]) -> List<Tile> {
 
 fn save(store: Store, edit cache: Cache, batch: [Tile], report: fn(Event)) {
   require batch.size <= budget.batch_limit(store.shape)
+  proved require batch.size <= budget.batch_limit(store.shape)
 
+  claim every tile: Tile { cache.entries.has(tile) == (old cache).entries.has(tile) }
   claim if succeeds { loses_nothing(old cache, cache) }
   claim if succeeds {
     every tile: Tile {
