@@ -7,17 +7,23 @@ import ./cache
 import ./csv_export
 import ./csv_import { BadTable }
 import ./engine { Event }
+import ./layout
 import ./new_file
 import ./progress { Outcome }
 import ./store { Damaged }
 import ./tiles { Length }
 
 // Once a matrix file exists, only a batch behind the undo log, or its rollback, can change it.
-claim never uses io.File.write_at except [
+// Nothing but an import makes a file, so there's never a second copy.
+claim never uses files except [
+  files.read,
+  io.File.lock,
   new_file.create,
   store.Store.overwrite,
   store.open_to_edit,
 ]
+
+claim never uses new_file.create except [run_import]
 
 // Overwrites a symmetric matrix on disk with its Cholesky factor, and resumes after a kill.
 type Command =
@@ -91,6 +97,8 @@ fn run_factor(matrix: Path, options: Factor) -> u8 {
       and any store.open_to_edit(_) returned opened { held.shape == opened.shape }
   }
 
+  claim if succeeds { (result == 0) == (engine.factor returned :factored) }
+
   opened = store.open_to_edit(matrix)
   capacity = budget.capacity_for(opened.shape, options.memory.bytes) else {
     least_kib = budget.least_memory(opened.shape).ceil_div(1024)
@@ -110,11 +118,17 @@ fn run_factor(matrix: Path, options: Factor) -> u8 {
 }
 
 fn run_status(matrix: Path) -> u8 {
+  claim never uses files except [files.read, io.File.lock]
+
   Console.line(describe(store.open_to_read(matrix).progress().outcome()))
   0
 }
 
 fn run_export(matrix: Path) -> u8 {
+  claim never uses files except [files.read, io.File.lock]
+  claim never uses layout.decode_numbers except [store.Store.read_line]
+  claim if succeeds and result == 0 { csv_export.export_factor returned _ }
+
   // Nothing is printed from a file that's only partly factored.
   claim before csv_export.export_factor(_, _) { last progress.Progress.outcome returned :factored }
 

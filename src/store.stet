@@ -32,6 +32,8 @@ pub fn open_to_read(path: Path) -> Store {
 
 // Takes the file for this process alone, and undoes a batch that an earlier run didn't complete.
 pub fn open_to_edit(path: Path) -> Store {
+  claim never uses files except [files.read, io.open_to_write, io.File.lock, Store.roll_back]
+  claim before io.open_to_write(_, create: may_create) { not may_create }
   claim if succeeds { Store.roll_back returned _ }
   claim before Store.roll_back(_) {
     any io.File.lock(_, _, is_shared) returned _ { not is_shared }
@@ -172,8 +174,6 @@ pub fn Store.read_block(self, tile: Tile) -> Block {
 // Passes on each row of the factor, up to and including the diagonal. A whole row of tiles may not
 // fit in memory, so its tiles are checked one at a time, and then read again a line at a time.
 pub fn Store.each_row<E>(self, visit: fn([F64]) fails E) fails E | io.Error | Damaged {
-  claim never uses layout.decode_numbers except [Store.read_line]
-
   for tile_row in 0..@shape.tiles_per_side() {
     checked = List.filled_by(tile_row + 1, column => @read_piece(Tile { row: tile_row, column }))
     first = checked[0].tile

@@ -50,6 +50,8 @@ spec fn is_log_dropped() -> Bool {
 
 // Replaces these tiles in the file. After a failure, the store has to be opened again.
 pub fn Store.overwrite(self, blocks: [read Block]) {
+  claim never uses files except [files.read, io.File.write_at, io.File.sync, io.File.resize]
+
   // A tile is only overwritten once its old record is in the undo log, and the log is synced.
   claim before Store.write_in_place(_, tile, _) {
     Store.copy_to_undo_log(tile: tile) returned _
@@ -129,6 +131,8 @@ pub fn Store.overwrite(self, blocks: [read Block]) {
 // - An earlier rollback's sync failed. The log is the only real copy, and has to be put back again.
 // To tell them apart, a rollback marks the file before it puts anything back.
 fn Store.roll_back(self) {
+  claim never uses files except [files.read, io.File.write_at, io.File.sync, io.File.resize]
+
   // A tile is only overwritten if one has been already, and once the log and the mark are synced.
   claim before io.File.write_at(_, _, _) {
     Store.has_overwritten_a_tile returned true
