@@ -2,7 +2,9 @@
 // run that nothing disturbed.
 import sim
 import tasks
-import server/scenarios { check_concurrent, kill, power_loss, read_file_bytes, run_command }
+import server/scenarios {
+  check_concurrent, kill, main_host, power_loss, read_file_bytes, run_command, write_file,
+}
 import ./main
 import ./textbook
 
@@ -32,6 +34,7 @@ fn with_matrix(case: Case, scene: fn()) {
     }
 
     expect run_command("factor undisturbed").exit_code == case.exit_code
+    main_host().edit_disk(disk => { disk.garbles_torn_writes = true })
     scene()
   })
 }
@@ -103,6 +106,37 @@ test "one interruption after another, even in a recovery, gives the same bytes" 
 
     expect run_command("factor m").exit_code == case.exit_code
     expect_same_bytes()
+  })
+}
+
+// A place in a page: its first number, the next, its padding, and each field of its label.
+const places = [0, 15, 2000, 4072, 4076, 4080, 4084, 4088, 4092]
+type Place = Int where 0 <= it < places.size
+
+test "damage to a file that's in any state never gives a wrong factor" (
+  killed_at_file_operation: u8,
+  page: u8,
+  place: Place,
+) with scenarios {
+  with_matrix(:tight_memory, () => {
+    _ = sim.pause_at_file_operation(
+      1 + Int(killed_at_file_operation),
+      1m,
+      () => run_command("factor m --memory 12K"),
+      _ => kill(),
+    )
+
+    var bytes = read_file_bytes("m") else panic("the file was imported")
+    bytes[Int(page) % (bytes.size / 4096) * 4096 + places[place]] ^= 1
+    write_file("m", bytes)
+
+    resumed = run_command("factor m")
+    (exported, expected) = (run_command("export m"), run_command("export undisturbed"))
+    expect resumed.exit_code == 0 or (resumed.exit_code == 4 and exported.exit_code != 0)
+    if exported != expected {
+      expect exported.exit_code == 4 or (exported.exit_code == 2 and resumed.exit_code == 4)
+      expect expected.stdout.starts_with(exported.stdout)
+    }
   })
 }
 

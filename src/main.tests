@@ -103,6 +103,40 @@ test "correlations that contradict each other are impossible at their row" with 
   })
 }
 
+type Rows = Int where 1 <= it <= 6
+type Cell = Int where 0 <= it < awkward.size
+
+// These make ties, singular tables, overflows and underflows likely.
+const awkward = [0.0, 1.0, -1.0, 0.5, -0.0, 2.0, 1e-170, 5e-324, 1e160, -1e308]
+
+test "any symmetric table gets the textbook's answer, bit for bit" (
+  rows: Rows,
+  side: Rows,
+  cells: [[Cell; 6]; 6],
+  is_diagonal_heavy: Bool,
+) with scenarios {
+  matrix = List.filled_by(rows, i => List.filled_by(rows, j => {
+    number = awkward[cells[max(i, j)][min(i, j)]]
+    if i == j and is_diagonal_heavy { number.abs() + 8.0 } else { number }
+  }))
+
+  with_tool(() => {
+    expect run_command("import - m --tile {side}", input: textbook.csv(matrix)).exit_code == 0
+    factored = run_command("factor m --memory 16K")
+    match textbook.cholesky(matrix) {
+      :factor(lower) => {
+        expect factored == printed("factored")
+        expect run_command("export m") == printed(textbook.csv(lower))
+      }
+      :impossible(row) => {
+        message = "impossible at row {row + 1}: the matrix isn't positive definite"
+        expect factored == CommandResult { exit_code: 1, stdout: "{message}\n" }
+        expect run_command("export m") == failed(1, message)
+      }
+    }
+  })
+}
+
 test "a matrix that isn't factored yet isn't exported" with scenarios {
   with_tool(() => {
     _ = run_command("import small.csv m --tile 2")
