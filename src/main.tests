@@ -153,6 +153,10 @@ test "an allowance that's too small is refused, with the least that would do" wi
   })
 }
 
+test "the allowance is 64M unless it's given" {
+  expect Factor { trace: false }.memory == Memory.read("64M")
+}
+
 // Returns the most tiles that a trace shows in memory at once.
 fn most_tiles_held(trace: Str) -> Int {
   var held = 0, most = 0

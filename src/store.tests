@@ -202,6 +202,14 @@ test "a torn tile is restored from the undo log, and a torn copy in the log is i
   expect Fs.files["m"] == intact
 }
 
+test "a batch stops if a tile's old record is damaged, since its copy would be ignored" {
+  create_sample()
+  Fs.files["m"][3 * 4096] ^= 1
+  damaged = copy Fs.files["m"]
+  expect overwrite_two() fails Damaged.bad_tile(tile) and tile == last
+  expect Fs.files["m"][..damaged.size] == damaged
+}
+
 test "with no room for the undo log, no tile is touched" {
   create_sample()
   intact = copy Fs.files["m"]

@@ -6,12 +6,14 @@
 // written, so its tile hadn't been touched. If no tile has been touched, the log is just cut off.
 part of store
 
-// Whether the bytes at this place in the file have been read, and written to the undo log.
+// Whether the bytes at this place in the file have been found intact, and copied to the undo log.
 spec fn is_logged(shape: Shape, at: Int, size: Int) -> Bool {
   any io.File.read_exact(_, from, _) returned found {
     from == at
       and found is some(record)
       and record.size == size
+      and layout.check_record(shape, record) is some(label)
+      and layout.record_offset(shape, label.tile) == at
       and any io.File.write_at(_, to, bytes) returned _ {
         to >= layout.undo_offset(shape) and bytes == record
       }
