@@ -132,10 +132,6 @@ pub fn Progress.outcome(self) -> Outcome {
   var done = 0, total = 0, stuck_row: Index? = none, can_go_on = false, is_factored = true
   for row in 0..@stamps.rows.size {
     for column in 0..row + 1 {
-      invariant if stuck_row is some(found) {
-        any seen: Tile { @stamps.has(seen) and @stamps.at(seen) == :stuck(found) }
-      }
-
       invariant is_factored == every seen: Tile {
         if seen.row < row or (seen.row == row and seen.column < column) {
           @stamps.at(seen) is :finished

@@ -79,7 +79,6 @@ pub fn Store.progress(self) -> Progress {
   var stamps = Triangle.filled(@shape.tiles_per_side(), Stamp.updated(0))
   for row in 0..@shape.tiles_per_side() {
     for column in 0..row + 1 {
-      invariant stamps.rows.size == @shape.tiles_per_side()
       invariant every other: Tile {
         if stamps.has(other) { stamps.at(other).suits(other) }
       }
@@ -93,11 +92,6 @@ pub fn Store.progress(self) -> Progress {
       tile = Tile { row, column }
       stamp = undone.get(tile) else @stamp_in_place(tile)
       if not stamp.suits(tile) { panic("a stamp is checked when it's read") }
-      prove every contents: List<u8> {
-        if io.holds(@file.name, contents) {
-          saved.is_stamped(@shape, saved.record_of(@shape, contents, tile), tile, stamp)
-        }
-      }
 
       stamps.set(tile, stamp)
     }

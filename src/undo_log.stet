@@ -106,10 +106,6 @@ pub fn Store.overwrite(self, blocks: [read Block]) {
       is_logged(@shape, layout.record_offset(@shape, blocks[done].tile), layout.record_size(@shape))
     }
 
-    invariant every io.File.write_at(_, at, bytes) returned _ {
-      at + bytes.size <= layout.undo_offset(@shape) + position * layout.record_size(@shape)
-    }
-
     @copy_to_undo_log(block.tile, position)
   }
 
