@@ -2,6 +2,8 @@
 //
 // A tile's numbers depend only on the original matrix and on its stamp. So tiles can be saved at
 // any time and in any order, and a run can start from whatever mix of stamps it finds.
+part write_back
+
 import ./blocks { Block }
 import ./budget
 import ./cache { Cache, Capacity }
@@ -13,7 +15,7 @@ import ./tiles { Shape, Tile }
 
 pub type Event = read_in(Tile) | ran(Operation) | saved(Tile) | dropped(Tile)
 
-// Whether this is an undisturbed run's history, which has had every tile that's been read so far.
+// Whether `run` is an undisturbed run's history, and every tile that's been read agrees with it.
 spec fn reads_follow(run: History, shape: Shape) -> Bool {
   run.is_undisturbed(shape) and every Store.read_block(_, _) returned block { run.has(block) }
 }
@@ -25,21 +27,7 @@ spec fn is_in_file(tile: Tile, stamp: Stamp) -> Bool {
   }) or was_saved(tile, stamp)
 }
 
-spec fn was_saved(tile: Tile, stamp: Stamp) -> Bool {
-  any Store.overwrite(_, blocks) returned _ {
-    any block in blocks { block.tile == tile and block.stamp == stamp }
-  }
-}
-
-// Whether each tile that was waiting to be saved still is, or has been saved.
-spec fn loses_nothing(earlier: Cache, later: Cache) -> Bool {
-  every tile: Tile {
-    if earlier.unsaved_stamp(tile) is some(stamp) {
-      later.unsaved_stamp(tile) == stamp or was_saved(tile, stamp)
-    }
-  }
-}
-
+// Whether each tile's latest stamp is in the file, or is waiting to be saved.
 spec fn accounts_for(progress: Progress, cache: Cache) -> Bool {
   every tile: Tile {
     if progress.stamps.has(tile) {
@@ -55,8 +43,7 @@ pub fn factor(store: Store, capacity: Capacity, report: fn(Event)) -> Outcome {
     last schedule.next_operation returned chosen and chosen == operation
   }
 
-  // Tiles are only read for the operation that's been chosen, from the cache that it was chosen
-  // for.
+  // Tiles are only read for that operation, and into the cache that the scheduler looked at.
   claim never uses Store.read_block except [fetch]
   claim before fetch(_, held, operation, _) {
     last schedule.next_operation(_, counted) returned chosen
@@ -68,9 +55,7 @@ pub fn factor(store: Store, capacity: Capacity, report: fn(Event)) -> Outcome {
   // same stamps, as long as that's what it reads.
   claim before Store.overwrite(_, blocks) {
     every run: History {
-      if reads_follow(run, store.shape) {
-        every block in blocks { run.has(block) }
-      }
+      if reads_follow(run, store.shape) { run.has_all(blocks) }
     }
   }
 
@@ -124,9 +109,7 @@ fn fetch(store: Store, edit cache: Cache, operation: Operation, report: fn(Event
 
   claim before Store.overwrite(_, blocks) {
     every run: History {
-      if (old cache).follows(run) and reads_follow(run, store.shape) {
-        every block in blocks { run.has(block) }
-      }
+      if (old cache).follows(run) and reads_follow(run, store.shape) { run.has_all(blocks) }
     }
   }
 
@@ -152,139 +135,5 @@ fn fetch(store: Store, edit cache: Cache, operation: Operation, report: fn(Event
 
     cache.add(store.read_block(tile))
     report(:read_in(tile))
-  }
-}
-
-fn drop(store: Store, edit cache: Cache, tile: Tile, report: fn(Event)) {
-  claim if succeeds {
-    every other: Tile {
-      cache.entries.has(other) == ((old cache).entries.has(other) and other != tile)
-    }
-  }
-
-  claim if succeeds { loses_nothing(old cache, cache) }
-  claim every run: History {
-    if (old cache).follows(run) { cache.follows(run) }
-  }
-
-  if not cache.entry(tile).is_saved {
-    // The other old tiles will be dropped soon, so they share this one's syncs. The recent ones
-    // are probably about to change again.
-    older_half = cache.by_age().first_items(cache.capacity / 2).filter(other => other != tile)
-    batch = [tile] + unsaved(cache, older_half)
-    save(store, edit cache, batch.first_items(budget.batch_limit(store.shape)), report)
-  }
-
-  cache.remove(tile)
-  report(:dropped(tile))
-}
-
-// A finished tile is written just once, so saving it early costs nothing. Without this, a run with
-// memory for the whole matrix would lose all its work in a crash.
-fn save_finished(store: Store, edit cache: Cache, report: fn(Event)) {
-  claim if succeeds { loses_nothing(old cache, cache) }
-  claim every run: History {
-    if (old cache).follows(run) { cache.follows(run) }
-  }
-
-  limit = budget.batch_limit(store.shape)
-  finished = cache.entries.filter_map((tile, entry) => {
-    if not entry.is_saved and entry.block.stamp is :finished { tile } else { none }
-  })
-
-  if finished.size >= limit { save(store, edit cache, finished[..limit], report) }
-}
-
-fn save_rest(store: Store, edit cache: Cache, report: fn(Event)) {
-  claim if succeeds {
-    loses_nothing(old cache, cache) and every tile: Tile { cache.unsaved_stamp(tile) is none }
-  }
-
-  waiting = unsaved(cache, cache.by_age())
-  var start = 0
-  while start < waiting.size {
-    invariant 0 <= start <= waiting.size and loses_nothing(old cache, cache)
-    invariant every run: History {
-      if (old cache).follows(run) { cache.follows(run) }
-    }
-
-    invariant every tile: Tile {
-      if cache.unsaved_stamp(tile) is not none { waiting[start..].has(tile) }
-    }
-
-    batch = waiting[start..].first_items(budget.batch_limit(store.shape))
-    save(store, edit cache, batch, report)
-    start += batch.size
-  }
-}
-
-fn unsaved(cache: Cache, tiles: [Tile]) -> List<Tile> {
-  claim every tile in tiles {
-    if cache.unsaved_stamp(tile) is not none { result.has(tile) }
-  }
-
-  tiles.filter(tile => not cache.entry(tile).is_saved)
-}
-
-fn save(store: Store, edit cache: Cache, batch: [Tile], report: fn(Event)) {
-  require batch.size <= budget.batch_limit(store.shape)
-  proved require batch.size <= budget.batch_limit(store.shape)
-
-  claim every tile: Tile { cache.entries.has(tile) == (old cache).entries.has(tile) }
-  claim if succeeds { loses_nothing(old cache, cache) }
-  claim if succeeds {
-    every tile: Tile {
-      cache.unsaved_stamp(tile)
-        == if batch.has(tile) { none } else { (old cache).unsaved_stamp(tile) }
-    }
-  }
-
-  claim every run: History {
-    if (old cache).follows(run) { cache.follows(run) }
-  }
-
-  claim before Store.overwrite(_, blocks) {
-    every run: History {
-      if (old cache).follows(run) {
-        every block in blocks { run.has(block) }
-      }
-    }
-  }
-
-  var blocks = List<read Block>()
-  for at, tile in batch {
-    invariant blocks.size == at
-    invariant every done in 0..at {
-      cache.entries.get(batch[done]) is some(entry)
-        and blocks[done].tile == batch[done]
-        and blocks[done].stamp == entry.block.stamp
-    }
-
-    invariant every run: History {
-      if cache.follows(run) {
-        every block in blocks { run.has(block) }
-      }
-    }
-
-    blocks.push(cache.entry(tile).block)
-  }
-
-  store.overwrite(blocks)
-  prove every tile in batch {
-    if (old cache).unsaved_stamp(tile) is some(stamp) { was_saved(tile, stamp) }
-  }
-
-  for at, tile in batch {
-    invariant every other: Tile {
-      cache.unsaved_stamp(other)
-        == if batch[..at].has(other) { none } else { (old cache).unsaved_stamp(other) }
-    }
-
-    invariant every run: History {
-      if (old cache).follows(run) { cache.follows(run) }
-    }
-
-    cache.mark_saved(tile)
-    report(:saved(tile))
   }
 }

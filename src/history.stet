@@ -47,6 +47,10 @@ pub spec fn History.has(self, block: Block) -> Bool {
   @shows(block.tile, block.stamp.operations_done(block.tile), block.numbers)
 }
 
+pub spec fn History.has_all(self, blocks: [read Block]) -> Bool {
+  every block in blocks { @has(block) }
+}
+
 fn updated(target: [F64], left: [F64], right: [F64], side: Length) -> List<F64> {
   var numbers = copy target
   kernels.subtract_product(edit numbers, left, right, side)
