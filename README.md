@@ -43,26 +43,62 @@ It writes tiles back in batches, after copying their old contents to an undo log
 file (src/undo_log.stet). That log takes at most 64 tiles, and at most an eighth of them, or else one.
 
 ## What's proved
-- Within a run, an operation is chosen only if it's its tile's next one and the tiles that it reads
-  are finished. It moves that tile's stamp on by one, and no other. The work never stalls unless a
-  row is impossible.
-- No ready operation needs fewer tiles read into memory than the one that's run.
-- A batch overwrites a tile only after it has copied the old record to the undo log and synced. It
-  and a rollback drop the log only after syncing the tiles. No other command writes over a tile.
-- The cache never holds more tiles than its capacity.
-- No two tiles share a byte of the file, and a header or a stamp reads back as it was written.
-- Nothing is exported unless every tile's stamp says that it's finished.
+**Order of the work**
+- An operation is chosen only if it's its tile's next one and the tiles that it reads are finished.
+  It moves that tile's stamp on by one, and no other. The work never stalls unless a row is
+  impossible.
+- No ready operation needs fewer tiles read into memory than the one that's run, and it reads just
+  as many as were counted.
+
+**Resuming** (src/saved.stet and src/history.stet define the terms)
+- A tile's stamp and numbers are written as one record, in its own place, and read back as one.
+- A run starts from the stamp on each tile's intact copy in the undo log, or else on the record in
+  its place. A rollback puts that same record in place before it drops the log.
+- If each tile that a run reads has the numbers that an undisturbed run had at that stamp, so does
+  each tile that it saves, whatever its memory and wherever it resumed.
+- A crash doesn't change the stamp and numbers that a tile resumes from, provided that the tile is
+  untouched or has a true copy in the log, and that a torn copy fails its checksum.
+
+**Overwriting**
+- A batch overwrites a record only after it has found that record intact, copied it to the undo log
+  and synced. It never writes over a copy that it has made.
+- A rollback writes only intact copies from the log, and only after syncing it. It writes none
+  unless a tile differs from its copy, or the file has an earlier rollback's mark.
+- Both drop the log only after syncing the tiles. Nothing else writes to a matrix file once it's
+  imported, and only `import` makes a file.
+
+**Memory and disk**
+- A run has one cache. Its tiles, and an estimate of the buffers and bookkeeping, fit in `--memory`.
+- A batch logs at most 64 tiles, and at most an eighth of them, or else one.
+- No two tiles share a byte of the file, and a header reads back as it was written.
+
+**Answers**
+- `factor` exits with 0 only if each tile was stamped as finished in the file, or has been saved so.
+- Nothing is exported unless every tile's stamp says that it's finished. Each line of a tile that's
+  exported has the checksum that it had while that tile was found intact and finished.
+
+### Where the proofs stop
+- Each proof is about one run, or one step of a recovery. That together they give the same bytes
+  after any series of crashes is only tested. So is that a real crash leaves a file which meets the
+  conditions above: the proofs see the writes and syncs that are asked for, and not the disk.
+- The proofs about resuming suppose that no program which ignores the lock changes the file.
+- Those about numbers say that the same arithmetic is done, and not that it's right.
+- "Intact" means that a 32-bit checksum matches. Random damage passes once in four billion times.
 
 ## What's checked as it runs
 - Each operation tests the stamps on its own tiles, so it can't be applied twice or out of turn.
-- Each tile that's read is tested against its checksum and its place.
+- Each tile that's read is tested against its checksum and its place. `export` reads a tile twice,
+  and tests both readings. A stamp that's read alone is tested against a checksum of its own, so
+  `status`, or `factor` with nothing left to do, doesn't notice damage to the numbers.
 
 ## What's only tested
 - The arithmetic. The factor equals a plain textbook version's bit for bit, for each tile size and
   allowance tried, and times its mirror image gives the matrix.
-- Finding the first impossible row.
-- Recovery. The bytes are the same after simulated kills, power cuts, torn writes, full disks and
-  failed syncs, also during a recovery, and after real kills of the built program.
-- Importing, exporting, and several commands at once.
-- That the cache's capacity keeps the process within the allowance, plus about 3 MB for the program
-  itself. That was measured by hand.
+- Finding the first impossible row, also in singular tables and ones that overflow.
+- Recovery as a whole. The bytes are the same after simulated kills, power cuts, torn or garbled
+  writes, full disks and failed syncs, also during a recovery, and after real kills of the built
+  program.
+- That a flipped bit, in a file that's in any state, gives the right factor or an error.
+- Importing, putting the lines of an export together, and several commands at once.
+- That the estimate keeps the process within the allowance, plus about 3 MB for the program itself.
+  That was measured by hand.
