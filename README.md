@@ -40,7 +40,8 @@ The file holds the tiles on and below the diagonal, each with a checksum and a s
 many updates it has had (src/layout.stet). The engine (src/engine.stet) keeps running the ready
 operation that needs the fewest reads (src/schedule.stet) on the tiles in memory (src/cache.stet).
 It writes tiles back in batches, after copying their old contents to an undo log at the end of the
-file (src/undo_log.stet). That log takes at most 64 tiles, and at most an eighth of them, or else one.
+file (src/undo_log.stet). That log takes at most 64 tiles, and at most an eighth of them, or else
+one.
 
 ## What's proved
 **Order of the work**
@@ -99,6 +100,7 @@ file (src/undo_log.stet). That log takes at most 64 tiles, and at most an eighth
   writes, full disks and failed syncs, also during a recovery, and after real kills of the built
   program.
 - That a flipped bit, in a file that's in any state, gives the right factor or an error.
-- Importing, putting the lines of an export together, and several commands at once.
+- Reading the options, importing, putting the lines of an export together, and several commands at
+  once.
 - That the estimate keeps the process within the allowance, plus about 3 MB for the program itself.
   That was measured by hand.
