@@ -214,6 +214,15 @@ test "a damaged tile is neither factored nor exported" with scenarios {
   })
 }
 
+test "a finished file that's been damaged isn't called factored" with scenarios {
+  with_tool(() => {
+    _ = run_command("import small.csv m --tile 2")
+    _ = run_command("factor m")
+    flip_bit("m", 2 * 4096)
+    expect run_command(each("factor m", "status m")) == failed(4, "tile (2,1) is damaged")
+  })
+}
+
 test "a tile that changes during an export is never printed" with scenarios {
   with_tool(() => {
     for path in ["m", "unfactored"] { _ = run_command("import small.csv {path} --tile 2") }
