@@ -130,11 +130,13 @@ test "damage to a file that's in any state never gives a wrong factor" (
     bytes[Int(page) % (bytes.size / 4096) * 4096 + places[place]] ^= 1
     write_file("m", bytes)
 
+    status = run_command("status m")
     resumed = run_command("factor m")
     (exported, expected) = (run_command("export m"), run_command("export undisturbed"))
     expect resumed.exit_code == 0 or (resumed.exit_code == 4 and exported.exit_code != 0)
     if exported != expected {
-      expect exported.exit_code == 4 or (exported.exit_code == 2 and resumed.exit_code == 4)
+      expect resumed.exit_code == 4 and status.stdout != "factored\n"
+      expect exported.exit_code == 4 or exported.exit_code == 2
       expect expected.stdout.starts_with(exported.stdout)
     }
   })

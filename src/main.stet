@@ -25,6 +25,14 @@ claim never uses files except [
 
 claim never uses new_file.create except [run_import]
 
+// No command says "factored" on the word of the stamps alone.
+claim before describe(outcome) {
+  if outcome is :factored {
+    (any store.open_to_read(_) returned opened { store.has_read_factor(opened.shape) })
+      or any store.open_to_edit(_) returned opened { store.has_read_factor(opened.shape) }
+  }
+}
+
 // Overwrites a symmetric matrix on disk with its Cholesky factor, and resumes after a kill.
 type Command =
   | import_table(csv: cli.FileOrDash, matrix: cli.File, Import)  // make a matrix file from CSV

@@ -165,6 +165,24 @@ pub fn Store.read_block(self, tile: Tile) -> Block {
   Block(tile, label.stamp, layout.decode_numbers(record[..layout.numbers_size(@shape)]))
 }
 
+// Whether the bytes in this tile's place have been read, and were an intact piece of the factor.
+spec fn has_read_piece(shape: Shape, tile: Tile) -> Bool {
+  any io.File.read_exact(_, at, _) returned found {
+    shape.has(tile)
+      and at == layout.record_offset(shape, tile)
+      and found is some(record)
+      and layout.check_record(shape, record) is some(label)
+      and label.tile == tile
+      and label.stamp is :finished
+  }
+}
+
+pub spec fn has_read_factor(shape: Shape) -> Bool {
+  every tile: Tile {
+    if shape.has(tile) { has_read_piece(shape, tile) }
+  }
+}
+
 // Passes on each row of the factor, up to and including the diagonal. A whole row of tiles may not
 // fit in memory, so its tiles are checked one at a time, and then read again a line at a time.
 pub fn Store.each_row<E>(self, visit: fn([F64]) fails E) fails E | io.Error | Damaged {
