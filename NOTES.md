@@ -9,9 +9,6 @@
   the same with and without interruptions, but it can take as long as a run that succeeds.
 - **Is a nearly singular table acceptable?** A row is impossible only if its pivot, as computed,
   isn't above zero. There's no tolerance, so rounding can let a singular table through.
-- **Should "factored" mean that the numbers have been checked too?** Today `status`, and `factor` on
-  a finished file, read only the stamps, so they say it of a file whose numbers were damaged later.
-  `export` refuses that file. Checking would mean reading the whole matrix each time.
 
 ## Rules that must always hold
 1. The factor times its mirror image is my matrix, to within rounding. If there's no factor, I'm
@@ -33,15 +30,16 @@
 - A matrix has at most 16,777,216 rows. A tile that's larger than the matrix is shrunk to fit.
 - A tile takes whole pages of 4,096 bytes, so very small tiles waste disk.
 - The allowance is for `factor`, which refuses one that can't hold three tiles and its buffers, and
-  says how much it needs. `import` and `export` need room for a few rows and, to export, a tile.
+  says how much it needs. The other commands need room for a few rows, the stamps and a tile.
 - "Tiles read" means tiles brought into memory for an operation. Copying one to the undo log reads
-  it again, which the scheduler doesn't count.
+  it again, as does the last check of the factor. The scheduler and `--trace` don't count those.
 - An interruption loses the updates that were only in memory, and a batch that was being written.
   They're computed again from the saved contents, so each takes effect once.
 - A recovery that has tiles to put back makes the file one byte longer until it's done.
 - While `factor` runs, any other command on that file fails as busy, without waiting.
 - `factor` on a file that's already factored or impossible changes nothing, and repeats the answer.
-- `status` exits with 0 for any of its three answers. It reads only stamps, so damage to a tile's
-  numbers shows when `factor` or `export` reads that tile. `export` then stops partway, with code 4,
-  as it does if another program changes a line of a tile before it's printed.
+- Before `factor` or `status` says "factored", it reads the whole file, and exits with 4 if a tile
+  is damaged. Otherwise `status` goes by the stamps. It exits with 0 for any of its three answers.
+- `export` checks tiles as it goes. It stops partway, with code 4, at one that's damaged, or if
+  another program changes a line of a tile before it's printed.
 - A damaged tile can't be repaired. The table has to be imported again.

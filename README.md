@@ -25,7 +25,7 @@ Build it with `stet build -o tmp/cholesky`, and put that on your PATH.
 |-|-|
 | `import CSV MATRIX` | Makes a matrix file from a square table with no headings, or from standard input for `-`. `--tile ROWS` sets a tile's side (256). The table has to be exactly symmetric, unless `--lower` says to ignore the cells above the diagonal. |
 | `factor MATRIX` | Factors the file in place, or resumes. **The original matrix is gone afterward,** even if it has no factor. `--memory SIZE` sets the allowance (64M), which may differ from run to run. `--trace` prints each operation, and each tile that's read, saved or dropped. |
-| `status MATRIX` | Says whether it's factored, impossible or unfinished. |
+| `status MATRIX` | Says whether it's factored, impossible or unfinished. It reads a factored file through, to check it for damage. |
 | `export MATRIX` | Prints the lower triangular factor as CSV. |
 
 The exit code is 0 for success, 1 if the matrix has no factor, 2 for a bad option or table or an
@@ -75,6 +75,8 @@ one.
 
 **Answers**
 - `factor` exits with 0 only if each tile was stamped as finished in the file, or has been saved so.
+- `factor` and `status` say "factored" only after reading every tile, and finding it intact and
+  finished.
 - Nothing is exported unless every tile's stamp says that it's finished. Each line of a tile that's
   exported has the checksum that it had while that tile was found intact and finished.
 
@@ -89,8 +91,7 @@ one.
 ## What's checked as it runs
 - Each operation tests the stamps on its own tiles, so it can't be applied twice or out of turn.
 - Each tile that's read is tested against its checksum and its place. `export` reads a tile twice,
-  and tests both readings. A stamp that's read alone is tested against a checksum of its own, so
-  `status`, or `factor` with nothing left to do, doesn't notice damage to the numbers.
+  and tests both readings. A stamp that's read alone is tested against a checksum of its own.
 
 ## What's only tested
 - The arithmetic. The factor equals a plain textbook version's bit for bit, for each tile size and

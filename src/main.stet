@@ -106,6 +106,9 @@ fn run_factor(matrix: Path, options: Factor) -> u8 {
   }
 
   claim if succeeds { (result == 0) == (engine.factor returned :factored) }
+  claim if succeeds and result == 0 {
+    any store.open_to_edit(_) returned opened { store.has_read_factor(opened.shape) }
+  }
 
   opened = store.open_to_edit(matrix)
   capacity = budget.capacity_for(opened.shape, options.memory.bytes) else {
@@ -117,6 +120,7 @@ fn run_factor(matrix: Path, options: Factor) -> u8 {
     if options.trace { Console.line(trace_line(event)) }
   })
 
+  if outcome is :factored { opened.check_factor() }
   Console.line(describe(outcome))
   match outcome {
     :factored => 0
@@ -128,7 +132,10 @@ fn run_factor(matrix: Path, options: Factor) -> u8 {
 fn run_status(matrix: Path) -> u8 {
   claim never uses files except [files.read, io.File.lock]
 
-  Console.line(describe(store.open_to_read(matrix).progress().outcome()))
+  opened = store.open_to_read(matrix)
+  outcome = opened.progress().outcome()
+  if outcome is :factored { opened.check_factor() }
+  Console.line(describe(outcome))
   0
 }
 

@@ -183,6 +183,21 @@ pub spec fn has_read_factor(shape: Shape) -> Bool {
   }
 }
 
+// Stamps can't show damage to the numbers, so this reads the whole factor to look for it.
+pub fn Store.check_factor(self) {
+  claim if succeeds { has_read_factor(@shape) }
+
+  for row in 0..@shape.tiles_per_side() {
+    for column in 0..row + 1 {
+      invariant every seen: Tile {
+        if (seen.row, seen.column) < (row, column) { has_read_piece(@shape, seen) }
+      }
+
+      _ = @read_piece(Tile { row, column })
+    }
+  }
+}
+
 // Passes on each row of the factor, up to and including the diagonal. A whole row of tiles may not
 // fit in memory, so its tiles are checked one at a time, and then read again a line at a time.
 pub fn Store.each_row<E>(self, visit: fn([F64]) fails E) fails E | io.Error | Damaged {
