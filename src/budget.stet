@@ -4,7 +4,7 @@ import ./layout
 import ./tiles { Shape }
 
 // What's kept about every tile of the matrix, and about each one in memory, rounded well up.
-const bytes_per_stamp = 32
+const bytes_per_stamp = 48
 const bytes_per_entry = 512
 
 // The allocator rounds a request up by as much as a quarter.

@@ -2,7 +2,7 @@
 import ./blocks { Block }
 import ./history { History }
 import ./progress { Operation, Stamp }
-import ./tiles { Shape, Tile, Triangle }
+import ./tiles { Shape, Tile }
 
 // An update needs three tiles at once.
 pub const min_capacity = 3
@@ -18,20 +18,12 @@ pub type Cache {
   pub readonly shape: Shape,
   pub readonly capacity: Capacity,
   pub readonly entries: Map<Tile, Entry> = Map(),
-  // The scheduler asks about every tile, which is much faster here than in `entries`.
-  pub readonly is_held: Triangle<Bool>,
   uses_so_far: Int = 0,
 }
   claim @entries.size <= @capacity
   claim every tile, entry in @entries { entry.block.tile == tile }
-  claim @is_held.rows.size == @shape.tiles_per_side()
-  claim every tile: Tile {
-    @entries.has(tile) == (@is_held.has(tile) and @is_held.at(tile))
-  }
 
-pub fn Cache.new(shape: Shape, capacity: Capacity) -> Cache {
-  Cache { shape, capacity, is_held: Triangle.filled(shape.tiles_per_side(), false) }
-}
+pub fn Cache.new(shape: Shape, capacity: Capacity) -> Cache { Cache { shape, capacity } }
 
 pub spec fn Cache.follows(self, run: History) -> Bool {
   every _, entry in @entries { run.has(entry.block) }
@@ -55,14 +47,12 @@ pub fn Cache.add(edit self, take block: Block) {
 
   tile = block.tile
   @entries[tile] = Entry { block, last_use: @uses_so_far, is_saved: true }
-  @is_held.set(tile, true)
 }
 
 pub fn Cache.remove(edit self, tile: Tile) {
   require @entry(tile).is_saved
 
   _ = @entries.swap_remove(tile)
-  @is_held.set(tile, false)
 }
 
 pub fn Cache.mark_saved(edit self, tile: Tile) {

@@ -29,5 +29,5 @@ test "the tile to give up is the oldest that the next operation doesn't need" {
 
   cache.mark_saved(top)
   cache.remove(top)
-  expect not cache.is_full() and not cache.is_held.at(top)
+  expect not cache.is_full() and not cache.entries.has(top)
 }

@@ -9,7 +9,7 @@ import ./budget
 import ./cache { Cache, Capacity }
 import ./history { History }
 import ./progress { Operation, Outcome, Progress, Stamp }
-import ./schedule
+import ./schedule { Schedule, is_cheapest, tiles_to_read }
 import ./store { Store }
 import ./tiles { Shape, Tile }
 
@@ -40,15 +40,16 @@ spec fn accounts_for(progress: Progress, cache: Cache) -> Bool {
 pub fn factor(store: Store, capacity: Capacity, report: fn(Event)) -> Outcome {
   // Only what the scheduler has just chosen is run.
   claim before Cache.run(_, operation) {
-    last schedule.next_operation returned chosen and chosen == operation
+    last Schedule.next_operation returned chosen and chosen == operation
   }
 
   // Tiles are only read for that operation, and into the cache that the scheduler looked at.
   claim never uses Store.read_block except [fetch]
-  claim before fetch(_, held, operation, _) {
-    last schedule.next_operation(_, counted) returned chosen
+  claim before fetch(_, held, planned, operation, _) {
+    last Schedule.next_operation(asked) returned chosen
       and chosen == operation
-      and identical(counted, held)
+      and identical(asked, planned)
+      and is_cheapest(planned.progress, held, operation)
   }
 
   // Wherever a run resumes, and whatever its memory, it saves what an undisturbed run has at the
@@ -70,36 +71,42 @@ pub fn factor(store: Store, capacity: Capacity, report: fn(Event)) -> Outcome {
   claim before Store.overwrite(_, blocks) { blocks.size <= budget.batch_limit(store.shape) }
 
   // A run that succeeds has left nothing that's ready.
-  claim if succeeds { last schedule.next_operation returned none }
+  claim if succeeds { last Schedule.next_operation returned none }
 
-  var progress = store.progress(), cache = Cache(store.shape, capacity)
+  var schedule = Schedule(store.progress(), capacity), cache = Cache(store.shape, capacity)
 
   // This goes on past a stuck tile, since stopping there would leave a file that depends on the
   // order of the operations, and so on interruptions.
-  while schedule.next_operation(progress, cache) is some(operation) {
+  while schedule.next_operation() is some(operation) {
     invariant cache.shape == store.shape
-    invariant accounts_for(progress, cache)
+    invariant accounts_for(schedule.progress, cache)
     invariant every run: History {
       if reads_follow(run, store.shape) { cache.follows(run) }
     }
 
-    fetch(store, edit cache, operation, report)
-    prove accounts_for(progress, cache)
-    progress.record(operation, cache.run(operation))
-    prove accounts_for(progress, cache)
+    fetch(store, edit cache, edit schedule, operation, report)
+    prove accounts_for(schedule.progress, cache)
+    schedule.record(operation, cache.run(operation))
+    prove accounts_for(schedule.progress, cache)
     report(:ran(operation))
     if operation.is_last() { save_finished(store, edit cache, report) }
   }
 
   save_rest(store, edit cache, report)
-  progress.outcome()
+  schedule.progress.outcome()
 }
 
 // Reads the tiles that an operation lacks.
-fn fetch(store: Store, edit cache: Cache, operation: Operation, report: fn(Event)) {
+fn fetch(
+  store: Store,
+  edit cache: Cache,
+  edit schedule: Schedule,
+  operation: Operation,
+  report: fn(Event),
+) {
   // It reads just as many tiles as the scheduler counted.
   claim if succeeds {
-    Store.read_block.calls.size == schedule.tiles_to_read(old cache, operation)
+    Store.read_block.calls.size == tiles_to_read(old cache, operation)
   }
 
   claim if succeeds { loses_nothing(old cache, cache) }
@@ -121,8 +128,8 @@ fn fetch(store: Store, edit cache: Cache, operation: Operation, report: fn(Event
       }
     }
 
-    invariant Store.read_block.calls.size + schedule.tiles_to_read(cache, operation)
-      == schedule.tiles_to_read(old cache, operation)
+    invariant Store.read_block.calls.size + tiles_to_read(cache, operation)
+      == tiles_to_read(old cache, operation)
     invariant loses_nothing(old cache, cache)
     invariant every run: History {
       if (old cache).follows(run) and reads_follow(run, store.shape) { cache.follows(run) }
@@ -130,10 +137,13 @@ fn fetch(store: Store, edit cache: Cache, operation: Operation, report: fn(Event
 
     if cache.entries.has(tile) { continue }
     if cache.is_full() {
-      drop(store, edit cache, cache.oldest_spare(operation), report)
+      spare = cache.oldest_spare(operation)
+      drop(store, edit cache, spare, report)
+      schedule.set_held(spare, false)
     }
 
     cache.add(store.read_block(tile))
+    schedule.set_held(tile, true)
     report(:read_in(tile))
   }
 }

@@ -170,7 +170,7 @@ fn most_tiles_held(trace: Str) -> Int {
 }
 
 test "a run holds as many tiles as its allowance has room for, and no more" with scenarios {
-  (memory, tiles): (Str, Int) = each(("13K", 4), ("16K", 10), ("16384", 10), ("1M", 21))
+  (memory, tiles): (Str, Int) = each(("13K", 3), ("14K", 5), ("16K", 9), ("16384", 9), ("1M", 21))
   with_tool(() => {
     _ = run_command("import - m --tile 1", input: textbook.csv(textbook.correlations(6, 1)))
     expect most_tiles_held(run_command("factor m --trace --memory {memory}").stdout) == tiles

@@ -1,7 +1,11 @@
 // Chooses the next operation.
+//
+// There are far more operations than tiles, so a choice can't afford to look at every tile. Each
+// tile has a score for its next operation, which is only worked out again when it may have changed.
 import ./cache { Cache, Capacity }
-import ./progress { Operation, Progress }
-import ./tiles { Length, Tile }
+import ./progress { Operation, Progress, Stamp }
+import ./ranking { Ranking }
+import ./tiles { Length, Tile, Triangle }
 
 // How many different tiles an operation needs that aren't in memory.
 pub spec fn tiles_to_read(cache: Cache, operation: Operation) -> Int {
@@ -11,14 +15,18 @@ pub spec fn tiles_to_read(cache: Cache, operation: Operation) -> Int {
     + Int(not cache.entries.has(right) and right != target and right != left)
 }
 
-fn reads_for(cache: Cache, operation: Operation) -> Int {
-  require cache.is_held.has(operation.target)
+pub spec fn is_cheapest(progress: Progress, cache: Cache, operation: Operation) -> Bool {
+  progress.is_ready(operation) and every other: Operation {
+    if progress.is_ready(other) {
+      tiles_to_read(cache, operation) <= tiles_to_read(cache, other)
+    }
+  }
+}
 
-  claim result == tiles_to_read(cache, operation)
-
-  var reads = Int(not cache.is_held.at(operation.target))
-  if not operation.is_last() { reads += Int(not cache.is_held.at(operation.left())) }
-  if not operation.target.is_diagonal() { reads += Int(not cache.is_held.at(operation.right())) }
+fn reads_for(is_held: Triangle<Bool>, operation: Operation) -> Int {
+  var reads = Int(not is_held.at(operation.target))
+  if not operation.is_last() { reads += Int(not is_held.at(operation.left())) }
+  if not operation.target.is_diagonal() { reads += Int(not is_held.at(operation.right())) }
   reads
 }
 
@@ -26,79 +34,80 @@ fn reads_for(cache: Cache, operation: Operation) -> Int {
 // in one column and half of those in the next: side * side + 3 * side tiles.
 fn group_side(capacity: Capacity) -> Int { max(1, ((4 * capacity + 9).isqrt() - 3) / 2) }
 
+// A score is an operation's reads, and then its rank. The ranks are enough for 600,000 tiles on a
+// side, whose stamps alone would take terabytes of memory.
+const score_per_read = 1 << 60
+const not_ready = 4 * score_per_read
+type Rank = Int where 0 <= it < score_per_read
+
 // Breaks ties. The targets in a square group go through their steps together, so each source that's
 // read serves a whole row or column of the group. Going column by column reads three times as much.
-fn rank(operation: Operation, group: Int) -> (Int, Int, Int, Int, Int) {
-  target = operation.target
-  (target.column / group, target.row / group, operation.step, target.column, target.row)
+fn rank(operation: Operation, group: Length, tiles_per_side: Size) -> Rank {
+  Tile { row, column } = operation.target
+  which_group = column / group * tiles_per_side.ceil_div(group) + row / group
+  place_in_group = column % group * group + row % group
+  (which_group * tiles_per_side + operation.step) * group * group + place_in_group
 }
 
-data Choice { operation: Operation, reads: Int }
+fn score_of(target: Tile, progress: Progress, is_held: Triangle<Bool>, group: Length) -> Int {
+  operation = progress.ready_operation(target) else return not_ready
+  reads_for(is_held, operation) * score_per_read + rank(operation, group, progress.stamps.rows.size)
+}
 
-// Returns the better of `best` and this tile's next operation.
-fn better_choice(
-  best: Choice?,
-  target: Tile,
-  progress: Progress,
-  cache: Cache,
-  group: Int,
-) -> Choice? {
-  operation = progress.ready_operation(target) else return best
-  reads = reads_for(cache, operation)
-  if best is some(rival) {
-    if rival.reads < reads { return best }
-    if rival.reads == reads and rank(rival.operation, group) < rank(operation, group) {
-      return best
+pub type Schedule {
+  pub readonly progress: Progress,
+  is_held: Triangle<Bool>,
+  group: Length,
+  ranking: Ranking,
+}
+
+// Starts with no tiles in memory.
+pub fn Schedule.new(take progress: Progress, capacity: Capacity) -> Schedule {
+  tiles_per_side = progress.stamps.rows.size
+  is_held = Triangle.filled(tiles_per_side, false)
+  group = min(group_side(capacity), tiles_per_side)
+  var ranking = Ranking.filled(tiles_per_side, not_ready)
+  for row in 0..tiles_per_side {
+    for column in 0..row + 1 {
+      tile = Tile { row, column }
+      ranking.set(tile, score_of(tile, progress, is_held, group))
     }
   }
 
-  Choice { operation, reads }
-}
-
-spec fn is_sound(best: Choice?, progress: Progress, cache: Cache) -> Bool {
-  if best is some(choice) {
-    progress.is_ready(choice.operation) and choice.reads == tiles_to_read(cache, choice.operation)
-  } else {
-    true
-  }
-}
-
-spec fn is_as_cheap(best: Choice?, cache: Cache, other: Operation) -> Bool {
-  best is some(choice) and choice.reads <= tiles_to_read(cache, other)
+  Schedule { progress, is_held, group, ranking }
 }
 
 // Returns a ready operation that needs the fewest tiles read from disk, or none if none is ready.
-pub fn next_operation(progress: Progress, cache: Cache) -> Operation? {
-  require progress.stamps.rows.size == cache.shape.tiles_per_side()
+pub fn Schedule.next_operation(self) -> Operation? { @progress.ready_operation(@ranking.first()) }
 
-  claim if result is some(chosen) { progress.is_ready(chosen) }
-  claim every other: Operation {
-    if progress.is_ready(other) {
-      result is some(chosen) and tiles_to_read(cache, chosen) <= tiles_to_read(cache, other)
+// Notes that a tile has been read into memory, or dropped from it.
+pub fn Schedule.set_held(edit self, tile: Tile, is_held: Bool) {
+  @is_held.set(tile, is_held)
+  rescore(edit @ranking, tile, @progress, @is_held, @group)
+}
+
+// Notes that an operation has been run, and has left `stamp` on its target.
+pub fn Schedule.record(edit self, operation: Operation, stamp: Stamp) {
+  @progress.record(operation, stamp)
+  rescore(edit @ranking, operation.target, @progress, @is_held, @group)
+}
+
+// Scores a tile that has changed, and those whose next operation reads it.
+fn rescore(
+  edit ranking: Ranking,
+  changed: Tile,
+  progress: Progress,
+  is_held: Triangle<Bool>,
+  group: Length,
+) {
+  ranking.set(changed, score_of(changed, progress, is_held, group))
+  if progress.stamps.at(changed) is not :finished { return }
+
+  // Those are to its right as far as the diagonal, and from there down.
+  for other in changed.column..progress.stamps.rows.size {
+    target = Tile { row: max(changed.row, other), column: min(changed.row, other) }
+    if progress.stamps.at(target) == :updated(changed.column) {
+      ranking.set(target, score_of(target, progress, is_held, group))
     }
   }
-
-  group = group_side(cache.capacity)
-  var best: Choice? = none
-
-  // Most operations need no reads, and their targets are among the few tiles in memory.
-  for target, _ in cache.entries { best = better_choice(best, target, progress, cache, group) }
-
-  if best is some(choice) and choice.reads == 0 { return choice.operation }
-
-  for row in 0..progress.stamps.rows.size {
-    invariant is_sound(best, progress, cache)
-
-    for column in 0..row + 1 {
-      invariant every other: Operation {
-        if progress.is_ready(other) and (other.target.row, other.target.column) < (row, column) {
-          is_as_cheap(best, cache, other)
-        }
-      }
-
-      best = better_choice(best, Tile { row, column }, progress, cache, group)
-    }
-  }
-
-  best?.operation
 }

@@ -1,17 +1,12 @@
-import ./blocks { Block }
-import ./progress { Stamp }
-import ./tiles { Shape, Triangle }
-
 fn tile(row: Int, column: Int) -> Tile { Tile { row, column } }
 
 // Only the first of four columns is finished, so each other tile is ready for its first update.
 fn choice_with(held: [Tile]) -> Operation? {
   var stamps = Triangle.filled(4, Stamp.updated(0))
   for row in 0..4 { stamps.set(tile(row, 0), :finished) }
-  progress = Progress.of(stamps)
-  var cache = Cache(Shape { rows: 4, side: 1 }, 8)
-  for place in held { cache.add(Block(place, progress.stamps.at(place), [1.0])) }
-  next_operation(progress, cache)
+  var schedule = Schedule(Progress.of(stamps), 8)
+  for place in held { schedule.set_held(place, true) }
+  schedule.next_operation()
 }
 
 test "an operation whose tiles are all in memory goes first" {
@@ -28,9 +23,9 @@ test "a tile that's used twice is read once" {
 }
 
 test "an operation that isn't ready is passed over, though its tiles are in memory" {
-  var cache = Cache(Shape { rows: 2, side: 1 }, 3)
-  for place in [tile(1, 0), tile(1, 1)] { cache.add(Block(place, :updated(0), [1.0])) }
-  expect next_operation(Progress.untouched(2), cache)?.target == tile(0, 0)
+  var schedule = Schedule(Progress.untouched(2), 3)
+  for place in [tile(1, 0), tile(1, 1)] { schedule.set_held(place, true) }
+  expect schedule.next_operation()?.target == tile(0, 0)
 }
 
 test group_side {
