@@ -1,4 +1,5 @@
 // The tiles that are in memory.
+import sorted { SortedSet }
 import ./blocks { Block }
 import ./history { History }
 import ./progress { Operation, Stamp }
@@ -14,10 +15,17 @@ pub data Entry {
   is_saved: Bool,  // The file has this tile as it is here.
 }
 
+data Use { time: Int, tile: Tile }
+
+Use is Ordered
+
 pub type Cache {
   pub readonly shape: Shape,
   pub readonly capacity: Capacity,
   pub readonly entries: Map<Tile, Entry> = Map(),
+  // These two save searching `entries`, which may have far more tiles than a row of the matrix.
+  by_age: SortedSet<Use> = SortedSet.new(),
+  pub readonly finished_unsaved: Set<Tile> = Set(),
   uses_so_far: Int = 0,
 }
   claim @entries.size <= @capacity
@@ -47,24 +55,32 @@ pub fn Cache.add(edit self, take block: Block) {
 
   tile = block.tile
   @entries[tile] = Entry { block, last_use: @uses_so_far, is_saved: true }
+  _ = @by_age.add(Use { time: @uses_so_far, tile })
 }
 
 pub fn Cache.remove(edit self, tile: Tile) {
   require @entry(tile).is_saved
 
+  _ = @by_age.remove(Use { time: @entry(tile).last_use, tile })
   _ = @entries.swap_remove(tile)
 }
 
 pub fn Cache.mark_saved(edit self, tile: Tile) {
   edit entry = @entries.get(tile) else panic("only a tile in memory is saved")
   entry.is_saved = true
+  _ = @finished_unsaved.swap_remove(tile)
 }
 
-// Returns the tiles in memory, starting with the one that has gone unused the longest.
-pub fn Cache.by_age(self) -> List<Tile> {
-  claim every tile, _ in @entries { result.has(tile) }
+// Returns the first `limit` tiles that aren't saved, among the half that have gone unused the
+// longest.
+pub fn Cache.oldest_unsaved(self, limit: Size) -> List<Tile> {
+  var found = List<Tile>()
+  for older, use in @by_age.iter() {
+    if older == @capacity / 2 or found.size == limit { break }
+    if not @entry(use.tile).is_saved { found.push(use.tile) }
+  }
 
-  @entries.keys().sorted_by(tile => @entry(tile).last_use)
+  found
 }
 
 // Returns the tile to give up so that `operation` can run.
@@ -73,8 +89,11 @@ pub fn Cache.oldest_spare(self, operation: Operation) -> Tile {
 
   claim not operation.needs(result)
 
-  spare = @entries.keys().filter(tile => not operation.needs(tile))
-  spare.min_by(tile => @entry(tile).last_use) else panic("an operation that lacks a tile holds two")
+  for use in @by_age.iter() {
+    if not operation.needs(use.tile) { return use.tile }
+  }
+
+  panic("an operation that lacks a tile holds two")
 }
 
 // Runs an operation whose tiles are all in memory, and returns its target's new stamp.
@@ -89,7 +108,9 @@ pub fn Cache.run(edit self, operation: Operation) -> Stamp {
     if run.is_undisturbed(@shape) and (old self).follows(run) { @follows(run) }
   }
 
-  var block = (@entries.swap_remove(operation.target) else panic("the target was read")).block
+  target = @entries.swap_remove(operation.target) else panic("the target was read")
+  last_use = target.last_use
+  var block = take target.block
   if block.tile != operation.target or block.stamp != :updated(operation.step) {
     panic("the scheduler and the tile disagree about its next operation")
   }
@@ -107,9 +128,12 @@ pub fn Cache.run(edit self, operation: Operation) -> Stamp {
 
   stamp = block.stamp
   @uses_so_far += 1
-  @entries[operation.target] = Entry { block, last_use: @uses_so_far, is_saved: false }
-  for source in [operation.left(), operation.right()] {
-    edit entry = @entries.get(source) else panic("the sources were read")
+  @entries[operation.target] = Entry { block, last_use, is_saved: false }
+  if stamp is :finished { _ = @finished_unsaved.add(operation.target) }
+  for tile in [operation.target, operation.left(), operation.right()] {
+    edit entry = @entries.get(tile) else panic("the sources were read")
+    _ = @by_age.remove(Use { time: entry.last_use, tile })
+    _ = @by_age.add(Use { time: @uses_so_far, tile })
     entry.last_use = @uses_so_far
   }
 

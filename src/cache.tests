@@ -16,6 +16,7 @@ test "an operation leaves just its target unsaved" {
   expect cache.run(Operation { target: below, step: 0 }) == :finished
   expect cache.entry(below).block.numbers == [2.0]
   expect [top, below, last].filter(tile => not cache.entry(tile).is_saved) == [below]
+  expect cache.finished_unsaved.keys() == [below]
 }
 
 test "the tile to give up is the oldest that the next operation doesn't need" {
@@ -23,7 +24,7 @@ test "the tile to give up is the oldest that the next operation doesn't need" {
   _ = cache.run(Operation { target: top, step: 0 })
   _ = cache.run(Operation { target: below, step: 0 })
   _ = cache.run(Operation { target: last, step: 0 })
-  expect cache.by_age()[0] == top
+  expect cache.oldest_unsaved(3) == [top]
   expect cache.oldest_spare(Operation { target: Tile { row: 2, column: 1 }, step: 0 }) == top
   expect cache.oldest_spare(Operation { target: Tile { row: 2, column: 0 }, step: 0 }) != top
 

@@ -10,6 +10,8 @@ pub type Index = Int where 0 <= it < max_rows
 // A tile's place, counted in tiles from the top left.
 pub data Tile { row: Index, column: Index } where column <= row
 
+pub Tile is Ordered
+
 pub fn Tile.is_diagonal(self) -> Bool { @row == @column }
 
 // People count from 1.

@@ -36,9 +36,9 @@ fn drop(store: Store, edit cache: Cache, tile: Tile, report: fn(Event)) {
   if not cache.entry(tile).is_saved {
     // The other old tiles will be dropped soon, so they share this one's syncs. The recent ones
     // are probably about to change again.
-    older_half = cache.by_age().first_items(cache.capacity / 2).filter(other => other != tile)
-    batch = [tile] + unsaved(cache, older_half)
-    save(store, edit cache, batch.first_items(budget.batch_limit(store.shape)), report)
+    limit = budget.batch_limit(store.shape)
+    batch = [tile] + cache.oldest_unsaved(limit).filter(other => other != tile)
+    save(store, edit cache, batch.first_items(limit), report)
   }
 
   cache.remove(tile)
@@ -52,10 +52,7 @@ fn save_finished(store: Store, edit cache: Cache, report: fn(Event)) {
   claim keeps_numbers(old cache, cache)
 
   limit = budget.batch_limit(store.shape)
-  finished = cache.entries.filter_map((tile, entry) => {
-    if not entry.is_saved and entry.block.stamp is :finished { tile } else { none }
-  })
-
+  finished = cache.finished_unsaved.keys()
   if finished.size >= limit { save(store, edit cache, finished[..limit], report) }
 }
 
@@ -64,7 +61,7 @@ fn save_rest(store: Store, edit cache: Cache, report: fn(Event)) {
     loses_nothing(old cache, cache) and every tile: Tile { cache.unsaved_stamp(tile) is none }
   }
 
-  waiting = unsaved(cache, cache.by_age())
+  waiting = unsaved(cache, cache.entries.keys())
   var start = 0
   while start < waiting.size {
     invariant 0 <= start <= waiting.size and loses_nothing(old cache, cache)
