@@ -29,7 +29,7 @@ pub type Cache {
   uses_so_far: Int = 0,
 }
   claim @entries.size <= @capacity
-  claim every tile, entry in @entries { entry.block.tile == tile }
+  claim every tile, entry in @entries { entry.block.tile == tile and @shape.has(tile) }
 
 pub fn Cache.new(shape: Shape, capacity: Capacity) -> Cache { Cache { shape, capacity } }
 
@@ -99,6 +99,7 @@ pub fn Cache.oldest_spare(self, operation: Operation) -> Tile {
 // Runs an operation whose tiles are all in memory, and returns its target's new stamp.
 pub fn Cache.run(edit self, operation: Operation) -> Stamp {
   claim operation.can_leave(result)
+  claim every tile: Tile { @entries.has(tile) == (old @entries).has(tile) }
   claim every tile: Tile {
     @unsaved_stamp(tile)
       == if tile == operation.target { some(result) } else { (old self).unsaved_stamp(tile) }
@@ -115,6 +116,10 @@ pub fn Cache.run(edit self, operation: Operation) -> Stamp {
     panic("the scheduler and the tile disagree about its next operation")
   }
 
+  prove every run: History {
+    if run.is_undisturbed(@shape) { run.obeys(@shape, operation) }
+  }
+
   if not operation.is_last() {
     left = @entries.get(operation.left()) else panic("the sources were read")
     right = @entries.get(operation.right()) else panic("the sources were read")
@@ -126,16 +131,33 @@ pub fn Cache.run(edit self, operation: Operation) -> Stamp {
     block.solve(diagonal.block, @shape)
   }
 
+  prove every run: History {
+    if run.is_undisturbed(@shape) and (old self).follows(run) { run.has(block) }
+  }
+
   stamp = block.stamp
   @uses_so_far += 1
   @entries[operation.target] = Entry { block, last_use, is_saved: false }
   if stamp is :finished { _ = @finished_unsaved.add(operation.target) }
-  for tile in [operation.target, operation.left(), operation.right()] {
-    edit entry = @entries.get(tile) else panic("the sources were read")
-    _ = @by_age.remove(Use { time: entry.last_use, tile })
-    _ = @by_age.add(Use { time: @uses_so_far, tile })
-    entry.last_use = @uses_so_far
+  @mark_used(operation.target)
+  @mark_used(operation.left())
+  @mark_used(operation.right())
+  stamp
+}
+
+fn Cache.mark_used(edit self, tile: Tile) {
+  claim @shape == old @shape
+  claim every other: Tile {
+    @entries.has(other) == (old @entries).has(other)
+      and @unsaved_stamp(other) == (old self).unsaved_stamp(other)
   }
 
-  stamp
+  claim every run: History {
+    if (old self).follows(run) { @follows(run) }
+  }
+
+  edit entry = @entries.get(tile) else panic("an operation's tiles were read")
+  _ = @by_age.remove(Use { time: entry.last_use, tile })
+  _ = @by_age.add(Use { time: @uses_so_far, tile })
+  entry.last_use = @uses_so_far
 }

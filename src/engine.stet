@@ -78,7 +78,7 @@ pub fn factor(store: Store, capacity: Capacity, report: fn(Event)) -> Outcome {
   // This goes on past a stuck tile, since stopping there would leave a file that depends on the
   // order of the operations, and so on interruptions.
   while schedule.next_operation() is some(operation) {
-    invariant cache.shape == store.shape
+    invariant cache.shape == store.shape and schedule.knows(cache)
     invariant accounts_for(schedule.progress, cache)
     invariant every run: History {
       if reads_follow(run, store.shape) { cache.follows(run) }
@@ -109,6 +109,9 @@ fn fetch(
     Store.read_block.calls.size == tiles_to_read(old cache, operation)
   }
 
+  claim before Store.overwrite(_, blocks) { blocks.size <= budget.batch_limit(store.shape) }
+  claim identical(schedule.progress, old schedule.progress)
+  claim if succeeds and (old schedule).knows(old cache) { schedule.knows(cache) }
   claim if succeeds { loses_nothing(old cache, cache) }
   claim every run: History {
     if (old cache).follows(run) and reads_follow(run, store.shape) { cache.follows(run) }
@@ -130,6 +133,8 @@ fn fetch(
 
     invariant Store.read_block.calls.size + tiles_to_read(cache, operation)
       == tiles_to_read(old cache, operation)
+    invariant identical(schedule.progress, old schedule.progress)
+    invariant if (old schedule).knows(old cache) { schedule.knows(cache) }
     invariant loses_nothing(old cache, cache)
     invariant every run: History {
       if (old cache).follows(run) and reads_follow(run, store.shape) { cache.follows(run) }

@@ -114,5 +114,13 @@ pub fn Ranking.first(self) -> Tile {
   }
 
   row = @winners.winner()
+  prove every other: Tile {
+    if @has(other) { @rows[other.row].lowest() <= @score(other) }
+  } by {
+    if @has(other) {
+      @rows[other.row].final_is_lowest(other.row + 1 + other.column)
+    }
+  }
+
   Tile { row, column: @rows[row].winner() }
 }
