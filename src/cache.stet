@@ -116,10 +116,6 @@ pub fn Cache.run(edit self, operation: Operation) -> Stamp {
     panic("the scheduler and the tile disagree about its next operation")
   }
 
-  prove every run: History {
-    if run.is_undisturbed(@shape) { run.obeys(@shape, operation) }
-  }
-
   if not operation.is_last() {
     left = @entries.get(operation.left()) else panic("the sources were read")
     right = @entries.get(operation.right()) else panic("the sources were read")

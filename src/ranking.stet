@@ -27,12 +27,8 @@ fn Tournament.winner(self) -> Size {
   claim result < @players() and @score(result) == @lowest()
   claim every player in 0..@players() { @lowest() <= @score(player) }
 
-  prove every node in 1..@nodes.size { @lowest() <= @nodes[node] } by { @final_is_lowest(node) }
-
   var node = 1
   while node < @players() {
-    invariant 1 <= node < @nodes.size and @nodes[node] == @lowest()
-
     node = if @nodes[2 * node] == @nodes[node] { 2 * node } else { 2 * node + 1 }
   }
 

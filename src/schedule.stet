@@ -113,7 +113,6 @@ pub fn Schedule.new(take progress: Progress, capacity: Capacity) -> Schedule {
   var ranking = Ranking.filled(tiles_per_side, not_ready)
   for row in 0..tiles_per_side {
     for column in 0..row + 1 {
-      invariant every other: Tile { ranking.has(other) == progress.stamps.has(other) }
       invariant every seen: Tile {
         if (seen.row, seen.column) < (row, column) { is_scored(ranking, seen, progress, is_held) }
       }
@@ -200,7 +199,6 @@ fn rescore(
 
   // Those are to its right as far as the diagonal, and from there down.
   for other in changed.column..progress.stamps.rows.size {
-    invariant every tile: Tile { ranking.has(tile) == (old ranking).has(tile) }
     invariant every tile: Tile {
       if tile == changed
           or (is_source_of(changed, tile, progress)
