@@ -1,6 +1,10 @@
 # Notes
 
 ## Open questions
+- **Should a tile say which matrix it's from?** Today it doesn't. If `cp` puts another matrix of the
+  same size over a file that's being factored, the run may save its own tiles into that one before
+  it crashes. The next run can then say "factored" of a mixture, which exports without complaint.
+  A mark in each tile's label would catch that, but changes the file's format.
 - **Where does the matrix come from?** SPEC.md names no format. The engine has its own file, which
   `import` fills from CSV. The CSV can come through a pipe, so it never has to be on the same disk.
   If the modelers' tables already sit in some binary layout, the engine can't work on that directly.
@@ -8,7 +12,10 @@
   first runs every operation that doesn't depend on the bad row. That's what makes the file's bytes
   the same with and without interruptions, but it can take as long as a run that succeeds.
 - **Is a nearly singular table acceptable?** A row is impossible only if its pivot, as computed,
-  isn't above zero. There's no tolerance, so rounding can let a singular table through.
+  isn't above zero. There's no tolerance, so rounding can let a singular table through. If a
+  variable is listed twice, the table is "factored" about half the time.
+- **Should `import` insist on a final newline?** Today it doesn't, so a table that's cut off inside
+  its very last number is accepted with a wrong one, such as `9e-0` for `9e-04`.
 
 ## Rules that must always hold
 1. The factor times its mirror image is my matrix, to within rounding. If there's no factor, I'm
@@ -37,7 +44,8 @@
   They're computed again from the saved contents, so each takes effect once.
 - A recovery that has tiles to put back makes the file one byte longer until it's done.
 - While `factor` runs, any other command on that file fails as busy, without waiting.
-- `factor` on a file that's already factored or impossible changes nothing, and repeats the answer.
+- `factor` on a file that's already factored or impossible repeats the answer. It changes no bytes,
+  but it still needs write access and a large enough allowance, and updates the file's time.
 - Before `factor` or `status` says "factored", it reads the whole file, and exits with 4 if a tile
   is damaged. Otherwise `status` goes by the stamps. It exits with 0 for any of its three answers.
 - `export` checks tiles as it goes. It stops partway, with code 4, at one that's damaged, or if

@@ -30,18 +30,22 @@ Build it with `stet build -o tmp/cholesky`, and put that on your PATH.
 
 The exit code is 0 for success, 1 if the matrix has no factor, 2 for a bad option or table or an
 export that's too early, 3 if a file is missing, busy or can't be read or written, and 4 if it's
-damaged.
+damaged. It's 101 if a message or a trace can't be printed, or the program finds a fault of its own.
+
+Don't copy another file over one that's being factored. That can leave a mixture of the two, which
+the engine can't tell from a real matrix.
 
 On four cores, a table of 20,000 rows (a file of 1.7 GB, which the system had room to cache) took
-about 70 seconds to factor with the default 64M. Tiles under 100 rows are several times slower.
+about 70 seconds to factor with the default 64M. Small tiles are slower: those of 32 rows take
+about three times as long, and those of 16 about ten times.
 
 ## How it works
 The file holds the tiles on and below the diagonal, each with a checksum and a stamp that says how
 many updates it has had (src/layout.stet). The engine (src/engine.stet) keeps running the ready
-operation that needs the fewest reads (src/schedule.stet) on the tiles in memory (src/cache.stet).
-It writes tiles back in batches, after copying their old contents to an undo log at the end of the
-file (src/undo_log.stet). That log takes at most 64 tiles, and at most an eighth of them, or else
-one.
+operation that needs the fewest reads (src/schedule.stet and src/ranking.stet) on the tiles in
+memory (src/cache.stet). It writes tiles back in batches, after copying their old contents to an
+undo log at the end of the file (src/undo_log.stet). That log takes at most 64 tiles, and at most an
+eighth of them, or else one.
 
 ## What's proved
 **Order of the work**
@@ -103,5 +107,6 @@ one.
 - That a flipped bit, in a file that's in any state, gives the right factor or an error.
 - Reading the options, importing, putting the lines of an export together, and several commands at
   once.
+- That an operation takes about as long among many tiles as among few, whatever the allowance.
 - That the estimate keeps the process within the allowance, plus about 3 MB for the program itself.
   That was measured by hand.

@@ -43,7 +43,7 @@ pub fn factor(store: Store, capacity: Capacity, report: fn(Event)) -> Outcome {
     last Schedule.next_operation returned chosen and chosen == operation
   }
 
-  // Tiles are only read for that operation, and into the cache that the scheduler looked at.
+  // Tiles are only read for that operation, and no ready one would need fewer.
   claim never uses Store.read_block except [fetch]
   claim before fetch(_, held, planned, operation, _) {
     last Schedule.next_operation(asked) returned chosen
