@@ -5,17 +5,6 @@
   same size over a file that's being factored, the run may save its own tiles into that one before
   it crashes. The next run can then say "factored" of a mixture, which exports without complaint.
   A mark in each tile's label would catch that, but changes the file's format.
-- **Where does the matrix come from?** SPEC.md names no format. The engine has its own file, which
-  `import` fills from CSV. The CSV can come through a pipe, so it never has to be on the same disk.
-  If the modelers' tables already sit in some binary layout, the engine can't work on that directly.
-- **Should a matrix that can't be factored stop the run at once?** Today it doesn't: the engine
-  first runs every operation that doesn't depend on the bad row. That's what makes the file's bytes
-  the same with and without interruptions, but it can take as long as a run that succeeds.
-- **Is a nearly singular table acceptable?** A row is impossible only if its pivot, as computed,
-  isn't above zero. There's no tolerance, so rounding can let a singular table through. If a
-  variable is listed twice, the table is "factored" about half the time.
-- **Should `import` insist on a final newline?** Today it doesn't, so a table that's cut off inside
-  its very last number is accepted with a wrong one, such as `9e-0` for `9e-04`.
 
 ## Rules that must always hold
 1. The factor times its mirror image is my matrix, to within rounding. If there's no factor, I'm
@@ -29,6 +18,11 @@
 
 ## Other rules
 - Rows, columns and tiles count from 1 in everything that's printed.
+- Tables come as CSV, through `import`. It can come through a pipe, so it needn't be on the disk.
+- A CSV needs no final newline.
+- There's no tolerance: a row is impossible when its pivot, as computed, isn't above zero.
+- A run goes on with the work that doesn't depend on an impossible row, so that the file's bytes are
+  the same with and without interruptions. That can take as long as a run that succeeds.
 - Any symmetric matrix is accepted. Its diagonal needn't be 1, so covariances work too.
 - `import` skips blank lines and spaces around numbers, and refuses NaN and infinity. It checks
   symmetry by a 64-bit hash of each row and column, so it names the row but not the cell.

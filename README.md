@@ -32,6 +32,11 @@ The exit code is 0 for success, 1 if the matrix has no factor, 2 for a bad optio
 export that's too early, 3 if a file is missing, busy or can't be read or written, and 4 if it's
 damaged. It's 101 if a message or a trace can't be printed, or the program finds a fault of its own.
 
+A row is impossible when its pivot, as computed, isn't above zero. There's no tolerance, so a
+singular table, such as one that lists a variable twice, may get either answer.
+
+A CSV needs no final newline, so one that's cut off inside its very last number can't be detected.
+
 Don't copy another file over one that's being factored. That can leave a mixture of the two, which
 the engine can't tell from a real matrix.
 

@@ -103,6 +103,27 @@ test "correlations that contradict each other are impossible at their row" with 
   })
 }
 
+test "a table needs no final newline, and each file keeps its own progress" with scenarios {
+  imported = printed("imported 2 by 2, in tiles of 1 by 1")
+  with_tool(() => {
+    write_file("a.csv", "4,2\n2,10")
+    expect run_command("import a.csv a.chol --tile 1") == imported
+    expect run_command("import - b.chol --tile 1", input: "1,0.5\n0.5,1\n") == imported
+    expect run_command("factor a.chol") == printed("factored")
+    expect run_command("status b.chol") == printed("unfinished: 0 of 4 operations done")
+    expect run_command("export a.chol") == printed("2,0\n1,3")
+  })
+}
+
+test "a pivot of exactly zero is impossible" with scenarios {
+  message = "impossible at row 3: the matrix isn't positive definite"
+  with_tool(() => {
+    expect run_command("import - twice.chol --tile 2", input: "1,0.5,1\n0.5,1,0.5\n1,0.5,1\n")
+      == printed("imported 3 by 3, in tiles of 2 by 2")
+    expect run_command("factor twice.chol") == CommandResult { exit_code: 1, stdout: "{message}\n" }
+  })
+}
+
 type Rows = Int where 1 <= it <= 6
 type Cell = Int where 0 <= it < awkward.size
 
