@@ -37,6 +37,7 @@
 - An interruption loses the updates that were only in memory, and a batch that was being written.
   They're computed again from the saved contents, so each takes effect once.
 - A recovery that has tiles to put back makes the file one byte longer until it's done.
+- A pipe or a terminal that's named as the matrix file is refused at once, with code 3.
 - While `factor` runs, any other command on that file fails as busy, without waiting.
 - `factor` on a file that's already factored or impossible repeats the answer. It changes no bytes,
   but it still needs write access and a large enough allowance, and updates the file's time.

@@ -47,6 +47,10 @@ pub fn open_to_edit(path: Path) -> Store {
 }
 
 fn Store.of(take file: io.File) -> Store {
+  // Reading a pipe could wait forever, and so could reading a terminal, which has no size.
+  if file.stat().kind is :pipe { fail file.error(:not_file) }
+  if file.size() < layout.page_size { fail Damaged.bad_header }
+
   header = file.read_exact(0, layout.page_size) else fail Damaged.bad_header
   shape = layout.decode_header(header) else fail Damaged.bad_header
   if file.size() < layout.undo_offset(shape) { fail Damaged.cut_short }
