@@ -1,6 +1,8 @@
 // These tests copy one matrix file over another, in whole or in part, and run the real main on it.
-import server/scenarios { CommandResult, read_file_bytes, run_command, write_file }
+import sim
+import server/scenarios { CommandResult, kill, read_file_bytes, run_command, write_file }
 import ./main
+import ./textbook
 
 const page = 4096
 
@@ -55,5 +57,66 @@ test "one table's undo log isn't put back into another table's file" with scenar
     (first, end) = each((0, 4), (1, 2), (3, 4))
     write_over("a", first * page, bytes_of("b")[first * page..end * page])
     expect_damaged("a")
+  })
+}
+
+type Row = Int where 0 <= it < 4
+type Page = Int where 0 <= it < 12  // The header, ten tiles, and one more in the undo log.
+type Stage = imported | killed(at_file_operation: u8) | ended
+
+// How a second file differs from the first. A cell may change by as little as its last bit.
+type Difference = cell(Row, Row) | tile_size
+
+fn sample(has_factor: Bool) -> textbook.Matrix {
+  var matrix = textbook.correlations(4, 1)
+  if not has_factor { matrix[2][2] = -1.0 }
+  matrix
+}
+
+fn import_different(path: Str, take matrix: textbook.Matrix, difference: Difference) {
+  if difference is :cell(row, column) {
+    matrix[row][column] = F64.from_bits(matrix[row][column].bits() ^ 1)
+    matrix[column][row] = matrix[row][column]
+  }
+
+  import_table(path, textbook.csv(matrix), if difference is :tile_size { 2 } else { 1 })
+}
+
+// With this allowance, tiles are saved between their updates.
+fn factor(path: Str) -> CommandResult { run_command("factor {path} --memory 12K") }
+
+fn advance(path: Str, stage: Stage) {
+  match stage {
+    :imported => {}
+    :killed(at) => _ = sim.pause_at_file_operation(1 + Int(at), 1m, () => factor(path), _ => kill())
+    :ended => _ = factor(path)
+  }
+}
+
+test "any pages of one file among those of another are damaged, however far each has come" (
+  has_factor: Bool,
+  difference: Difference,
+  stages: (Stage, Stage),
+  ends: (Page, Page),
+) with scenarios {
+  with_tool(() => {
+    import_table("a", textbook.csv(sample(has_factor)))
+    import_different("b", sample(has_factor), difference)
+    advance("a", stages.0)
+    advance("b", stages.1)
+
+    (a, b) = (bytes_of("a"), bytes_of("b"))
+    last = min(max(ends.0, ends.1), b.size / page - 1)
+    first = min(min(ends.0, ends.1), last)
+    write_over("a", first * page, b[first * page..(last + 1) * page])
+    if first == 0 and (last + 1) * page >= a.size {
+      // Nothing of the first file is left, so this is a whole copy.
+      for command in ["status", "factor", "export"] {
+        result = run_command("{command} a")
+        expect result.exit_code != 4 and result == run_command("{command} b")
+      }
+    } else {
+      expect_damaged("a")
+    }
   })
 }
