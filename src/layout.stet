@@ -1,12 +1,16 @@
 // The bytes of a matrix file. All numbers are little-endian.
 //
-//   header   one page: "CHOLESK1", the matrix's rows, a tile's side and a checksum
+//   header   one page: "CHOLESK2", the matrix's rows, a tile's side, the table's id and a checksum
 //   records  one for each tile, row by row: its numbers, zeros, and a label that ends a page
 //   undo log only while tiles are being overwritten: copies of their old records
 //   mark     only while those are being put back: one more byte, which makes the file's size odd
 //
-// A label holds the tile's place, its stamp, a checksum of its numbers and one of itself, so a
-// record means the same in the undo log as in its own place.
+// A label holds the table's id, the tile's place, its stamp, a checksum of its numbers and one of
+// itself. So a record means the same in the undo log as in its own place, and can't pass for one of
+// another table's.
+//
+// A file in the first format begins with "CHOLESK1", and stays in that format. It has zeros in
+// place of each id, which its labels' checksums leave out.
 must only panic explicitly
 
 import crc
@@ -16,10 +20,18 @@ import ./tiles { Index, Length, Shape, Tile, max_rows }
 
 // No two records share a page, so a write that a power cut tears can't hurt another tile.
 pub const page_size = 4096
-pub const label_size = 24
+pub const label_size = 32
 pub const number_size = 8
 
-pub const signature = "CHOLESK1"
+// A hash of the shape and of the numbers that were imported.
+pub type TableId = u64
+pub const no_table_id: TableId = 0  // The file is in the first format.
+
+pub data Header { shape: Shape, table_id: TableId }
+
+pub fn signature(table_id: TableId) -> Str {
+  if table_id == no_table_id { "CHOLESK1" } else { "CHOLESK2" }
+}
 
 // A line is one row of a tile.
 pub fn line_size(shape: Shape) -> Size { shape.side * number_size }
@@ -53,6 +65,12 @@ pub fn record_offset(shape: Shape, tile: Tile) -> Int {
   offset_after(shape, tile.row * (tile.row + 1) / 2 + tile.column)
 }
 
+pub fn label_offset(shape: Shape, tile: Tile) -> Int {
+  require shape.has(tile)
+
+  record_offset(shape, tile) + record_size(shape) - label_size
+}
+
 // This is also the size of a file that has no undo log.
 pub fn undo_offset(shape: Shape) -> Int { offset_after(shape, shape.tile_count()) }
 
@@ -72,30 +90,35 @@ pub fn line_checksum(shape: Shape, record: [u8], line: Size) -> u32 {
   checksum(record[line * line_size(shape)..][..line_size(shape)])
 }
 
-fn ends_with_checksum(bytes: [u8]) -> Bool {
-  bytes.size >= 4 and bytes.load_le32(bytes.size - 4) == checksum(bytes[..bytes.size - 4])
+pub fn encode_header(header: Header) -> List<u8> {
+  var bytes = List.filled(page_size, u8(0))
+  bytes[..8].copy_from(signature(header.table_id))
+  bytes.store_le32(8, u32(header.shape.rows))
+  bytes.store_le32(12, u32(header.shape.side))
+  bytes.store_le64(16, header.table_id)
+  bytes.store_le32(page_size - 4, checksum(bytes[..page_size - 4]))
+  bytes
 }
 
-pub fn encode_header(shape: Shape) -> List<u8> {
-  var header = List.filled(page_size, u8(0))
-  header[..8].copy_from(signature)
-  header.store_le32(8, u32(shape.rows))
-  header.store_le32(12, u32(shape.side))
-  header.store_le32(page_size - 4, checksum(header[..page_size - 4]))
-  header
-}
-
-pub fn decode_header(header: [u8]) -> Shape? {
-  if header.size != page_size or not header.starts_with(signature) { return none }
-  if not ends_with_checksum(header) { return none }
-  (rows, side) = (try Length.of(header.load_le32(8)), try Length.of(header.load_le32(12)))
+pub fn decode_header(bytes: [u8]) -> Header? {
+  if bytes.size != page_size { return none }
+  if bytes.load_le32(page_size - 4) != checksum(bytes[..page_size - 4]) { return none }
+  table_id = bytes.load_le64(16)
+  if not bytes.starts_with(signature(table_id)) { return none }
+  (rows, side) = (try Length.of(bytes.load_le32(8)), try Length.of(bytes.load_le32(12)))
   if side > rows { return none }
-  Shape { rows, side }
+  Header { shape: Shape { rows, side }, table_id }
 }
 
 pub data Label { tile: Tile, stamp: Stamp, numbers_checksum: u32 }
 
-pub fn encode_label(label: Label) -> [u8; label_size] {
+fn label_checksum(table_id: TableId, bytes: [u8]) -> u32 {
+  require bytes.size == label_size
+
+  if table_id == no_table_id { checksum(bytes[8..28]) } else { checksum(bytes[..28]) }
+}
+
+pub fn encode_label(table_id: TableId, label: Label) -> [u8; label_size] {
   (kind, detail): (u32, Index) = match label.stamp {
     :updated(count) => (0, count)
     :finished => (1, 0)
@@ -103,33 +126,44 @@ pub fn encode_label(label: Label) -> [u8; label_size] {
   }
 
   var bytes = [u8(0); label_size]
-  bytes.store_le32(0, u32(label.tile.row))
-  bytes.store_le32(4, u32(label.tile.column))
-  bytes.store_le32(8, kind)
-  bytes.store_le32(12, u32(detail))
-  bytes.store_le32(16, label.numbers_checksum)
-  bytes.store_le32(20, checksum(bytes[..20]))
+  bytes.store_le64(0, table_id)
+  bytes.store_le32(8, u32(label.tile.row))
+  bytes.store_le32(12, u32(label.tile.column))
+  bytes.store_le32(16, kind)
+  bytes.store_le32(20, u32(detail))
+  bytes.store_le32(24, label.numbers_checksum)
+  bytes.store_le32(28, label_checksum(table_id, bytes))
   bytes
 }
 
-// Returns none if the label is damaged, or can't belong to a matrix of this shape.
-pub fn decode_label(shape: Shape, bytes: [u8]) -> Label? {
-  claim if result is some(label) { shape.has(label.tile) and label.stamp.suits(label.tile) }
+// Returns the table that a label is from, or none if the label is damaged.
+pub fn table_of_label(bytes: [u8]) -> TableId? {
+  if bytes.size != label_size { return none }
+  table_id = bytes.load_le64(0)
+  if bytes.load_le32(28) != label_checksum(table_id, bytes) { return none }
+  table_id
+}
 
-  if bytes.size != label_size or not ends_with_checksum(bytes) { return none }
-  (row, column) = (try Index.of(bytes.load_le32(0)), try Index.of(bytes.load_le32(4)))
+// Returns none if the label is damaged, or can't belong to the file that has this header.
+pub fn decode_label(header: Header, bytes: [u8]) -> Label? {
+  claim if result is some(label) {
+    header.shape.has(label.tile) and label.stamp.suits(label.tile)
+  }
+
+  if table_of_label(bytes) != header.table_id { return none }
+  (row, column) = (try Index.of(bytes.load_le32(8)), try Index.of(bytes.load_le32(12)))
   if column > row { return none }
   tile = Tile { row, column }
-  detail = try Index.of(bytes.load_le32(12))
-  stamp: Stamp = match bytes.load_le32(8) {
+  detail = try Index.of(bytes.load_le32(20))
+  stamp: Stamp = match bytes.load_le32(16) {
     0 => :updated(detail)
     1 => :finished
     2 => :stuck(detail)
     else => return none
   }
 
-  if not shape.has(tile) or not stamp.suits(tile) { return none }
-  Label { tile, stamp, numbers_checksum: bytes.load_le32(16) }
+  if not header.shape.has(tile) or not stamp.suits(tile) { return none }
+  Label { tile, stamp, numbers_checksum: bytes.load_le32(24) }
 }
 
 pub fn encode_numbers(numbers: [F64], edit bytes: [u8]) {
@@ -146,47 +180,41 @@ pub fn decode_numbers(bytes: [u8]) -> List<F64> {
   bytes.load_le64s(bits => F64.from_bits(bits))
 }
 
-// Returns what follows the numbers in a record.
-pub fn encode_record_end(shape: Shape, label: Label) -> List<u8> {
-  var end = List.filled(record_size(shape) - numbers_size(shape) - label_size, u8(0))
-  end.extend(encode_label(label))
-  end
-}
+pub fn encode_record(header: Header, block: Block) -> List<u8> {
+  require block.numbers.size == header.shape.numbers_per_tile()
 
-pub fn encode_record(shape: Shape, block: Block) -> List<u8> {
-  require block.numbers.size == shape.numbers_per_tile()
+  claim result.size == record_size(header.shape)
+  claim if header.shape.has(block.tile) { is_record_of(header, result, block) }
 
-  claim result.size == record_size(shape)
-  claim if shape.has(block.tile) { is_record_of(shape, result, block) }
-
+  shape = header.shape
   var record = List.filled(record_size(shape), u8(0))
   encode_numbers(block.numbers, edit record[..numbers_size(shape)])
   numbers_checksum = checksum(record[..numbers_size(shape)])
   label = Label { tile: block.tile, stamp: block.stamp, numbers_checksum }
-  record[numbers_size(shape)..].copy_from(encode_record_end(shape, label))
+  record[record_size(shape) - label_size..].copy_from(encode_label(header.table_id, label))
   record
 }
 
-// Returns the record's label, if both it and the numbers are intact.
-pub fn check_record(shape: Shape, record: [u8]) -> Label? {
+// Returns the record's label, if both it and the numbers are intact, and are this table's.
+pub fn check_record(header: Header, record: [u8]) -> Label? {
   claim if result is some(label) {
-    record.size == record_size(shape)
-      and label.numbers_checksum == checksum(record[..numbers_size(shape)])
-      and decode_label(shape, record[record.size - label_size..]) == label
+    record.size == record_size(header.shape)
+      and label.numbers_checksum == checksum(record[..numbers_size(header.shape)])
+      and decode_label(header, record[record.size - label_size..]) == label
   }
 
-  if record.size != record_size(shape) { return none }
-  label = try decode_label(shape, record[record.size - label_size..])
-  if checksum(record[..numbers_size(shape)]) != label.numbers_checksum { return none }
+  if record.size != record_size(header.shape) { return none }
+  label = try decode_label(header, record[record.size - label_size..])
+  if checksum(record[..numbers_size(header.shape)]) != label.numbers_checksum { return none }
   label
 }
 
-// Whether this is an intact record, whose label and numbers are those of the block.
-pub spec fn is_record_of(shape: Shape, record: [u8], block: Block) -> Bool {
-  check_record(shape, record) is some(label)
+// Whether this is an intact record of this table, whose label and numbers are those of the block.
+pub spec fn is_record_of(header: Header, record: [u8], block: Block) -> Bool {
+  check_record(header, record) is some(label)
     and label.tile == block.tile
     and label.stamp == block.stamp
-    and identical(decode_numbers(record[..numbers_size(shape)]), block.numbers)
+    and identical(decode_numbers(record[..numbers_size(header.shape)]), block.numbers)
 }
 
 // Two tiles never share a byte of the file, and none overlaps the header or the undo log.
@@ -198,9 +226,11 @@ pub proof fn records_are_apart(shape: Shape, first: Tile, second: Tile) {
   claim record_offset(shape, second) + record_size(shape) <= undo_offset(shape)
 }
 
-pub proof fn header_reads_back(shape: Shape) { claim decode_header(encode_header(shape)) == shape }
+pub proof fn header_reads_back(header: Header) {
+  claim decode_header(encode_header(header)) == header
+}
 
-pub proof fn label_reads_back(shape: Shape, label: Label) {
-  require shape.has(label.tile), label.stamp.suits(label.tile)
-  claim decode_label(shape, encode_label(label)) == label
+pub proof fn label_reads_back(header: Header, label: Label) {
+  require header.shape.has(label.tile), label.stamp.suits(label.tile)
+  claim decode_label(header, encode_label(header.table_id, label)) == label
 }

@@ -1,43 +1,50 @@
 import codec
 
 const shape = Shape { rows: 5, side: 2 }
+const header = Header { shape, table_id: 0x1122_3344_5566_7788 }
+const first_format = Header { shape, table_id: no_table_id }
 
 fn sample() -> Block {
   Block(Tile { row: 2, column: 1 }, :updated(1), [1.5, -2.0, 0.0, 1e-310])
 }
 
 test "a record reads back" {
-  record = encode_record(shape, sample())
-  expect check_record(shape, record) is some(label)
+  record = encode_record(header, sample())
+  expect check_record(header, record) is some(label)
     and label.tile == sample().tile
     and label.stamp == sample().stamp
   expect decode_numbers(record[..numbers_size(shape)]) == sample().numbers
 }
 
 test "files that people already have keep their meaning" {
-  expect codec.hex(encode_header(shape)[..16]) == "43484f4c45534b310500000002000000"
+  expect codec.hex(encode_header(first_format)[..16]) == "43484f4c45534b310500000002000000"
+  expect codec.hex(encode_header(header)[..24])
+    == "43484f4c45534b3205000000020000008877665544332211"
   expect record_offset(shape, sample().tile) == 5 * 4096 and undo_offset(shape) == 7 * 4096
 
-  record = encode_record(shape, sample())
+  (own, id): (Header, Str) = each((header, "8877665544332211"), (first_format, "0000000000000000"))
+  record = encode_record(own, sample())
+  expect codec.hex(record[4096 - 32..][..8]) == id
   expect codec.hex(record[..8]) == "000000000000f83f"
   expect codec.hex(record[4096 - 24..][..16]) == "02000000010000000000000001000000"
   expect checksum("123456789") == 0xe306_9283
 }
 
 test "a changed bit in a record's numbers or label is noticed" {
-  intact = encode_record(shape, sample())
+  own = each(header, first_format)
+  intact = encode_record(own, sample())
   for at in 0..intact.size {
     if numbers_size(shape) <= at < intact.size - label_size { continue }
     var record = copy intact
     record[at] ^= 1
-    expect check_record(shape, record) is none
+    expect check_record(own, record) is none
   }
 }
 
 test "a changed bit in the header is noticed" {
-  var header = encode_header(shape)
-  header[each(0, 8, 12, 100, 4095)] ^= 1
-  expect decode_header(header) is none
+  var bytes = encode_header(each(header, first_format))
+  bytes[each(0, 8, 12, 16, 100, 4095)] ^= 1
+  expect decode_header(bytes) is none
 }
 
 test "a label that no run could write is refused" {
@@ -46,5 +53,12 @@ test "a label that no run could write is refused" {
     (Tile { row: 2, column: 1 }, Stamp.updated(2)),
     (Tile { row: 2, column: 1 }, Stamp.stuck(4)),
   )
-  expect decode_label(shape, encode_label(Label { tile, stamp, numbers_checksum: 0 })) is none
+  label = Label { tile, stamp, numbers_checksum: 0 }
+  expect decode_label(header, encode_label(header.table_id, label)) is none
+}
+
+// No square leaves between 24 and 32 bytes of a page, and squares repeat every 512 sides.
+test "the id makes no record larger than it was in the first format" {
+  side = each(1..=512)
+  expect record_size(Shape { rows: side, side }) == (8 * side * side + 24).round_up(4096)
 }

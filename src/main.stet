@@ -28,8 +28,8 @@ claim never uses new_file.create except [run_import]
 // No command says "factored" on the word of the stamps alone.
 claim before describe(outcome) {
   if outcome is :factored {
-    (any store.open_to_read(_) returned opened { store.has_read_factor(opened.shape) })
-      or any store.open_to_edit(_) returned opened { store.has_read_factor(opened.shape) }
+    (any store.open_to_read(_) returned opened { store.has_read_factor(opened.header) })
+      or any store.open_to_edit(_) returned opened { store.has_read_factor(opened.header) }
   }
 }
 
@@ -107,7 +107,7 @@ fn run_factor(matrix: Path, options: Factor) -> u8 {
 
   claim if succeeds { (result == 0) == (engine.factor returned :factored) }
   claim if succeeds and result == 0 {
-    any store.open_to_edit(_) returned opened { store.has_read_factor(opened.shape) }
+    any store.open_to_edit(_) returned opened { store.has_read_factor(opened.header) }
   }
 
   opened = store.open_to_edit(matrix)

@@ -1,8 +1,9 @@
 // Makes a matrix file, a row at a time. The file appears whole or not at all, and never in place
 // of another.
 import io
+import splitmix
 import system
-import ./layout { Label }
+import ./layout { Header, Label }
 import ./tiles { Index, Shape, Tile }
 
 // `row_of` is called for each row in turn, and returns its numbers up to and including the
@@ -10,26 +11,39 @@ import ./tiles { Index, Shape, Tile }
 pub fn create<E>(path: Path, shape: Shape, row_of: fn(Index) -> List<F64> fails E | io.Error)
     fails E | io.Error {
   save_new_file(path, file => {
-    file.write_at(0, layout.encode_header(shape))
-    for tile_row in 0..shape.tiles_per_side() { write_tile_row(file, shape, tile_row, row_of) }
+    var hash = extend_hash(extend_hash(0, u64(shape.rows)), u64(shape.side))
+    var checksums = List<List<u32>>()
+    for tile_row in 0..shape.tiles_per_side() {
+      checksums.push(write_tile_row(file, shape, tile_row, edit hash, row_of))
+    }
+
+    // The id depends on every number, so the labels have had to wait.
+    header = Header { shape, table_id: max(hash, layout.no_table_id + 1) }
+    write_labels(file, header, checksums)
+    file.write_at(0, layout.encode_header(header))
   })
 }
 
+// Each step is one to one, so a single word that differs always changes the final hash.
+fn extend_hash(hash: u64, word: u64) -> u64 { splitmix.mix((hash +% splitmix.increment) ^ word) }
+
 // A whole row of tiles may not fit in memory, so each row of the matrix goes straight to the disk,
 // in one piece for each tile. Padding is written too, so that overwriting a tile needs no new
-// space.
+// space. Adds the numbers to `hash`, and returns each tile's checksum.
 fn write_tile_row<E>(
   file: io.File,
   shape: Shape,
   tile_row: Index,
+  edit hash: u64,
   row_of: fn(Index) -> List<F64> fails E | io.Error,
-) fails E | io.Error {
+) -> List<u32> fails E | io.Error {
   tiles = List.filled_by(tile_row + 1, column => Tile { row: tile_row, column })
   piece_size = layout.line_size(shape)
   var checksums = List.filled(tiles.size, u32(0)), piece = List.filled(piece_size, u8(0))
   for line in 0..shape.side {
     row = tile_row * shape.side + line
     var numbers = if row < shape.rows { row_of(row) } else { [] }
+    for number in numbers { hash = extend_hash(hash, number.bits()) }
     numbers.grow_to(tiles.size * shape.side, 0.0)
     for column, tile in tiles {
       layout.encode_numbers(numbers[column * shape.side..][..shape.side], edit piece)
@@ -38,12 +52,24 @@ fn write_tile_row<E>(
     }
   }
 
-  for column, tile in tiles {
-    label = Label { tile, stamp: :updated(0), numbers_checksum: checksums[column] }
-    file.write_at(
-      layout.record_offset(shape, tile) + layout.numbers_size(shape),
-      layout.encode_record_end(shape, label),
-    )
+  zeros = List.filled(layout.record_size(shape) - layout.numbers_size(shape), u8(0))
+  for tile in tiles {
+    file.write_at(layout.record_offset(shape, tile) + layout.numbers_size(shape), zeros)
+  }
+
+  checksums
+}
+
+fn write_labels(file: io.File, header: Header, checksums: [List<u32>]) {
+  for row, row_checksums in checksums {
+    for column, numbers_checksum in row_checksums {
+      tile = Tile { row, column }
+      label = Label { tile, stamp: :updated(0), numbers_checksum }
+      file.write_at(
+        layout.label_offset(header.shape, tile),
+        layout.encode_label(header.table_id, label),
+      )
+    }
   }
 }
 

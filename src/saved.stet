@@ -1,5 +1,5 @@
 // What the bytes of a matrix file mean, wherever a run stopped. Only claims use this.
-import ./layout
+import ./layout { Header }
 import ./progress { Stamp }
 import ./tiles { Shape, Tile }
 
@@ -25,70 +25,72 @@ pub spec fn slots(shape: Shape, contents: [u8]) -> Int {
   max(0, contents.size - layout.undo_offset(shape)) / layout.record_size(shape)
 }
 
-pub spec fn is_intact(shape: Shape, record: [u8], tile: Tile) -> Bool {
+pub spec fn is_intact(header: Header, record: [u8], tile: Tile) -> Bool {
   record.size <= Size.max_items()
-    and layout.check_record(shape, record) is some(label)
+    and layout.check_record(header, record) is some(label)
     and label.tile == tile
 }
 
 // Returns the last of the log's first `count` slots that has an intact copy of this tile.
-pub spec fn last_copy(shape: Shape, contents: [u8], tile: Tile, count: Int) -> Int? {
+pub spec fn last_copy(header: Header, contents: [u8], tile: Tile, count: Int) -> Int? {
   claim if result is some(slot) {
-    0 <= slot < count and is_intact(shape, in_log(shape, contents, slot), tile)
+    0 <= slot < count and is_intact(header, in_log(header.shape, contents, slot), tile)
   }
 
   claim if result is none {
-    every slot in 0..count { not is_intact(shape, in_log(shape, contents, slot), tile) }
+    every slot in 0..count {
+      not is_intact(header, in_log(header.shape, contents, slot), tile)
+    }
   }
 
   decreases count
 
   if count <= 0 { return none }
-  if is_intact(shape, in_log(shape, contents, count - 1), tile) { return count - 1 }
-  last_copy(shape, contents, tile, count - 1)
+  if is_intact(header, in_log(header.shape, contents, count - 1), tile) { return count - 1 }
+  last_copy(header, contents, tile, count - 1)
 }
 
 // Returns the record that a tile resumes from.
-pub spec fn record_of(shape: Shape, contents: [u8], tile: Tile) -> [u8] {
+pub spec fn record_of(header: Header, contents: [u8], tile: Tile) -> [u8] {
   opaque
 
-  match last_copy(shape, contents, tile, slots(shape, contents)) {
-    some(slot) => in_log(shape, contents, slot)
-    none => in_place(shape, contents, tile)
+  match last_copy(header, contents, tile, slots(header.shape, contents)) {
+    some(slot) => in_log(header.shape, contents, slot)
+    none => in_place(header.shape, contents, tile)
   }
 }
 
 // Whether this record ends with an intact label, for this tile and with this stamp.
-pub spec fn is_stamped(shape: Shape, record: [u8], tile: Tile, stamp: Stamp) -> Bool {
+pub spec fn is_stamped(header: Header, record: [u8], tile: Tile, stamp: Stamp) -> Bool {
   opaque
 
-  record.size == layout.record_size(shape)
-    and layout.decode_label(shape, record[record.size - layout.label_size..]) is some(label)
+  record.size == layout.record_size(header.shape)
+    and layout.decode_label(header, record[record.size - layout.label_size..]) is some(label)
     and label.tile == tile
     and label.stamp == stamp
 }
 
 // Whether `stamps` has just the tiles in the log's first `count` slots, with the stamps there.
 pub spec fn has_stamps_of_log(
-  shape: Shape,
+  header: Header,
   contents: [u8],
   count: Int,
   stamps: Map<Tile, Stamp>,
 ) -> Bool {
   every tile: Tile {
-    match last_copy(shape, contents, tile, count) {
+    match last_copy(header, contents, tile, count) {
       some(slot) => stamps.get(tile) is some(stamp)
-        and is_stamped(shape, in_log(shape, contents, slot), tile, stamp)
+        and is_stamped(header, in_log(header.shape, contents, slot), tile, stamp)
       none => not stamps.has(tile)
     }
   }
 }
 
 // Whether each intact copy in the log's first `count` slots is the same as its tile.
-pub spec fn matches_log(shape: Shape, contents: [u8], count: Int) -> Bool {
+pub spec fn matches_log(header: Header, contents: [u8], count: Int) -> Bool {
   every slot in 0..count, tile: Tile {
-    record = in_log(shape, contents, slot)
-    if is_intact(shape, record, tile) { in_place(shape, contents, tile) == record }
+    record = in_log(header.shape, contents, slot)
+    if is_intact(header, record, tile) { in_place(header.shape, contents, tile) == record }
   }
 }
 
@@ -102,19 +104,21 @@ spec fn is_same(shape: Shape, a: [u8], b: [u8]) -> Bool {
 
 // A crash can't change what a tile resumes from. `before` is a file with no undo log, and `after`
 // is what a batch or its rollback has made of it, however their writes were lost, torn or garbled.
-pub proof fn crash_changes_nothing(shape: Shape, before: [u8], after: [u8], tile: Tile) {
-  require before.size == layout.undo_offset(shape)
+pub proof fn crash_changes_nothing(header: Header, before: [u8], after: [u8], tile: Tile) {
+  require before.size == layout.undo_offset(header.shape)
 
   // A copy in the log that's intact is a true copy. A torn one fails its checksum.
-  require every slot in 0..slots(shape, after) {
-    if is_intact(shape, in_log(shape, after, slot), tile) {
-      is_same(shape, in_log(shape, after, slot), in_place(shape, before, tile))
+  require every slot in 0..slots(header.shape, after) {
+    if is_intact(header, in_log(header.shape, after, slot), tile) {
+      is_same(header.shape, in_log(header.shape, after, slot), in_place(header.shape, before, tile))
     }
   }
 
   // The tile hasn't been touched, unless it has such a copy.
-  require in_place(shape, after, tile) == in_place(shape, before, tile)
-    or any slot in 0..slots(shape, after) { is_intact(shape, in_log(shape, after, slot), tile) }
+  require in_place(header.shape, after, tile) == in_place(header.shape, before, tile)
+    or any slot in 0..slots(header.shape, after) {
+      is_intact(header, in_log(header.shape, after, slot), tile)
+    }
 
-  claim is_same(shape, record_of(shape, after, tile), record_of(shape, before, tile))
+  claim is_same(header.shape, record_of(header, after, tile), record_of(header, before, tile))
 }

@@ -3,7 +3,7 @@ part undo_log
 
 import io
 import ./blocks { Block }
-import ./layout { Label }
+import ./layout { Header, Label }
 import ./pieces { Piece }
 import ./progress { Progress, Stamp }
 import ./saved
@@ -21,7 +21,8 @@ pub Damaged is Shown {
   }
 }
 
-pub type Store { file: io.File, pub readonly shape: Shape }
+pub type Store { file: io.File, pub readonly header: Header, pub readonly shape: Shape }
+  claim @shape == @header.shape
 
 // Readers may share a file, but they fail with `busy` while it's being factored.
 pub fn open_to_read(path: Path) -> Store {
@@ -51,10 +52,10 @@ fn Store.of(take file: io.File) -> Store {
   if file.stat().kind is :pipe { fail file.error(:not_file) }
   if file.size() < layout.page_size { fail Damaged.bad_header }
 
-  header = file.read_exact(0, layout.page_size) else fail Damaged.bad_header
-  shape = layout.decode_header(header) else fail Damaged.bad_header
-  if file.size() < layout.undo_offset(shape) { fail Damaged.cut_short }
-  Store { file, shape }
+  bytes = file.read_exact(0, layout.page_size) else fail Damaged.bad_header
+  header = layout.decode_header(bytes) else fail Damaged.bad_header
+  if file.size() < layout.undo_offset(header.shape) { fail Damaged.cut_short }
+  Store { file, header, shape: header.shape }
 }
 
 fn Store.bytes_at(self, offset: Int, size: Size) -> List<u8> {
@@ -74,8 +75,8 @@ pub fn Store.progress(self) -> Progress {
   // Each stamp is the one on the record that its tile resumes from.
   claim every contents: List<u8>, tile: Tile {
     if succeeds and io.holds(@file.name, contents) and @shape.has(tile) {
-      record = saved.record_of(@shape, contents, tile)
-      saved.is_stamped(@shape, record, tile, result.stamps.at(tile))
+      record = saved.record_of(@header, contents, tile)
+      saved.is_stamped(@header, record, tile, result.stamps.at(tile))
     }
   }
 
@@ -89,7 +90,7 @@ pub fn Store.progress(self) -> Progress {
 
       invariant every contents: List<u8>, seen: Tile {
         if io.holds(@file.name, contents) and (seen.row, seen.column) < (row, column) {
-          saved.is_stamped(@shape, saved.record_of(@shape, contents, seen), seen, stamps.at(seen))
+          saved.is_stamped(@header, saved.record_of(@header, contents, seen), seen, stamps.at(seen))
         }
       }
 
@@ -107,29 +108,28 @@ pub fn Store.progress(self) -> Progress {
 fn Store.stamp_in_place(self, tile: Tile) -> Stamp {
   claim every contents: List<u8> {
     if succeeds and io.holds(@file.name, contents) {
-      saved.is_stamped(@shape, saved.in_place(@shape, contents, tile), tile, result)
+      saved.is_stamped(@header, saved.in_place(@shape, contents, tile), tile, result)
     }
   }
 
-  end = layout.record_offset(@shape, tile) + layout.record_size(@shape)
-  bytes = @bytes_at(end - layout.label_size, layout.label_size)
-  label_of(tile, layout.decode_label(@shape, bytes)).stamp
+  bytes = @bytes_at(layout.label_offset(@shape, tile), layout.label_size)
+  label_of(tile, layout.decode_label(@header, bytes)).stamp
 }
 
 fn Store.stamps_in_undo_log(self) -> Map<Tile, Stamp> {
   claim every contents: List<u8> {
     if succeeds and io.holds(@file.name, contents) {
-      saved.has_stamps_of_log(@shape, contents, saved.slots(@shape, contents), result)
+      saved.has_stamps_of_log(@header, contents, saved.slots(@shape, contents), result)
     }
   }
 
   var stamps = Map<Tile, Stamp>()
   for slot in 0..@undo_slots() {
     invariant every contents: List<u8> {
-      if io.holds(@file.name, contents) { saved.has_stamps_of_log(@shape, contents, slot, stamps) }
+      if io.holds(@file.name, contents) { saved.has_stamps_of_log(@header, contents, slot, stamps) }
     }
 
-    if layout.check_record(@shape, @read_undo_slot(slot)) is some(label) {
+    if layout.check_record(@header, @read_undo_slot(slot)) is some(label) {
       stamps[label.tile] = label.stamp
     }
   }
@@ -161,7 +161,7 @@ pub fn Store.read_block(self, tile: Tile) -> Block {
     any io.File.read_exact(_, at, _) returned found {
       at == layout.record_offset(@shape, tile)
         and found is some(record)
-        and layout.is_record_of(@shape, record, result)
+        and layout.is_record_of(@header, record, result)
     }
   }
 
@@ -170,31 +170,31 @@ pub fn Store.read_block(self, tile: Tile) -> Block {
 }
 
 // Whether the bytes in this tile's place have been read, and were an intact piece of the factor.
-spec fn has_read_piece(shape: Shape, tile: Tile) -> Bool {
+spec fn has_read_piece(header: Header, tile: Tile) -> Bool {
   any io.File.read_exact(_, at, _) returned found {
-    shape.has(tile)
-      and at == layout.record_offset(shape, tile)
+    header.shape.has(tile)
+      and at == layout.record_offset(header.shape, tile)
       and found is some(record)
-      and layout.check_record(shape, record) is some(label)
+      and layout.check_record(header, record) is some(label)
       and label.tile == tile
       and label.stamp is :finished
   }
 }
 
-pub spec fn has_read_factor(shape: Shape) -> Bool {
+pub spec fn has_read_factor(header: Header) -> Bool {
   every tile: Tile {
-    if shape.has(tile) { has_read_piece(shape, tile) }
+    if header.shape.has(tile) { has_read_piece(header, tile) }
   }
 }
 
 // Stamps can't show damage to the numbers, so this reads the whole factor to look for it.
 pub fn Store.check_factor(self) {
-  claim if succeeds { has_read_factor(@shape) }
+  claim if succeeds { has_read_factor(@header) }
 
   for row in 0..@shape.tiles_per_side() {
     for column in 0..row + 1 {
       invariant every seen: Tile {
-        if (seen.row, seen.column) < (row, column) { has_read_piece(@shape, seen) }
+        if (seen.row, seen.column) < (row, column) { has_read_piece(@header, seen) }
       }
 
       _ = @read_piece(Tile { row, column })
@@ -216,7 +216,7 @@ pub fn Store.each_row<E>(self, visit: fn([F64]) fails E) fails E | io.Error | Da
 }
 
 fn Store.read_piece(self, tile: Tile) -> Piece {
-  Piece.of(@shape, tile, @record_of(tile)) else fail Damaged.bad_tile(tile)
+  Piece.of(@header, tile, @record_of(tile)) else fail Damaged.bad_tile(tile)
 }
 
 fn Store.read_line(self, piece: Piece, line: Size) -> List<F64> {
@@ -230,11 +230,11 @@ fn Store.read_line(self, piece: Piece, line: Size) -> List<F64> {
 
 fn Store.read_record(self, tile: Tile) -> (Label, List<u8>) {
   claim if succeeds {
-    layout.check_record(@shape, result.1) == result.0 and result.0.tile == tile
+    layout.check_record(@header, result.1) == result.0 and result.0.tile == tile
   }
 
   record = @record_of(tile)
-  (label_of(tile, layout.check_record(@shape, record)), record)
+  (label_of(tile, layout.check_record(@header, record)), record)
 }
 
 // A record that's intact but in another tile's place is damage too.

@@ -7,27 +7,27 @@
 part of store
 
 // Whether the bytes at this place in the file have been found intact, and copied to the undo log.
-spec fn is_logged(shape: Shape, at: Int, size: Int) -> Bool {
+spec fn is_logged(header: Header, at: Int, size: Int) -> Bool {
   any io.File.read_exact(_, from, _) returned found {
     from == at
       and found is some(record)
       and record.size == size
-      and layout.check_record(shape, record) is some(label)
-      and layout.record_offset(shape, label.tile) == at
+      and layout.check_record(header, record) is some(label)
+      and layout.record_offset(header.shape, label.tile) == at
       and any io.File.write_at(_, to, bytes) returned _ {
-        to >= layout.undo_offset(shape) and bytes == record
+        to >= layout.undo_offset(header.shape) and bytes == record
       }
   }
 }
 
-spec fn is_write_of(shape: Shape, block: Block, at: Int, record: [u8]) -> Bool {
-  shape.has(block.tile)
-    and at == layout.record_offset(shape, block.tile)
-    and layout.is_record_of(shape, record, block)
+spec fn is_write_of(header: Header, block: Block, at: Int, record: [u8]) -> Bool {
+  header.shape.has(block.tile)
+    and at == layout.record_offset(header.shape, block.tile)
+    and layout.is_record_of(header, record, block)
 }
 
-spec fn is_written(shape: Shape, block: Block) -> Bool {
-  any io.File.write_at(_, at, record) returned _ { is_write_of(shape, block, at, record) }
+spec fn is_written(header: Header, block: Block) -> Bool {
+  any io.File.write_at(_, at, record) returned _ { is_write_of(header, block, at, record) }
 }
 
 spec fn is_put_back(shape: Shape, tile: Tile, record: [u8]) -> Bool {
@@ -63,18 +63,20 @@ pub fn Store.overwrite(self, blocks: [read Block]) {
   // The same holds of the bytes. What's at a place in the file has been read, written to the log
   // and synced before anything is written there.
   claim before io.File.write_at(_, at, new) {
-    if at < layout.undo_offset(@shape) { is_logged(@shape, at, new.size) and is_log_synced(@shape) }
+    if at < layout.undo_offset(@shape) {
+      is_logged(@header, at, new.size) and is_log_synced(@shape)
+    }
   }
 
   // A tile's numbers are only written along with its stamp, and in its own place.
   claim before io.File.write_at(_, at, record) {
     if at < layout.undo_offset(@shape) {
-      any block in blocks { is_write_of(@shape, block, at, record) }
+      any block in blocks { is_write_of(@header, block, at, record) }
     }
   }
 
   claim if succeeds {
-    every block in blocks { is_written(@shape, block) }
+    every block in blocks { is_written(@header, block) }
   }
 
   // No copy in the log is written over, and each starts where a recovery will look for it.
@@ -103,7 +105,11 @@ pub fn Store.overwrite(self, blocks: [read Block]) {
 
   for position, block in blocks {
     invariant every done in 0..position {
-      is_logged(@shape, layout.record_offset(@shape, blocks[done].tile), layout.record_size(@shape))
+      is_logged(
+        @header,
+        layout.record_offset(@shape, blocks[done].tile),
+        layout.record_size(@shape),
+      )
     }
 
     @copy_to_undo_log(block.tile, position)
@@ -113,9 +119,9 @@ pub fn Store.overwrite(self, blocks: [read Block]) {
 
   for position, block in blocks {
     // The proof is found without this, but slowly.
-    invariant every done in 0..position { is_written(@shape, blocks[done]) }
+    invariant every done in 0..position { is_written(@header, blocks[done]) }
 
-    @write_in_place(block.tile, layout.encode_record(@shape, block))
+    @write_in_place(block.tile, layout.encode_record(@header, block))
   }
 
   @file.sync()
@@ -140,7 +146,7 @@ fn Store.roll_back(self) {
 
   // It only writes intact copies from the log, each in its own tile's place.
   claim before io.File.write_at(_, at, record) {
-    layout.check_record(@shape, record) is some(label)
+    layout.check_record(@header, record) is some(label)
       and at == layout.record_offset(@shape, label.tile)
       and last Store.read_undo_slot returned copied
       and copied == record
@@ -151,7 +157,7 @@ fn Store.roll_back(self) {
   claim before Store.drop_undo_log(_) {
     every contents: List<u8>, tile: Tile {
       if io.holds(@file.name, contents) and @shape.has(tile) {
-        record = saved.record_of(@shape, contents, tile)
+        record = saved.record_of(@header, contents, tile)
         saved.in_place(@shape, contents, tile) == record or is_put_back(@shape, tile, record)
       }
     }
@@ -176,13 +182,13 @@ fn Store.roll_back(self) {
     for slot in 0..slots {
       invariant every contents: List<u8>, tile: Tile {
         if io.holds(@file.name, contents)
-            and saved.last_copy(@shape, contents, tile, slot) is some(done) {
+            and saved.last_copy(@header, contents, tile, slot) is some(done) {
           is_put_back(@shape, tile, saved.in_log(@shape, contents, done))
         }
       }
 
       record = @read_undo_slot(slot)
-      if layout.check_record(@shape, record) is some(label) { @write_in_place(label.tile, record) }
+      if layout.check_record(@header, record) is some(label) { @write_in_place(label.tile, record) }
     }
   }
 
@@ -196,18 +202,18 @@ fn Store.has_overwritten_a_tile(self) -> Bool {
     if succeeds and io.holds(@file.name, contents) {
       result
         == (layout.is_marked(contents.size)
-          or not saved.matches_log(@shape, contents, saved.slots(@shape, contents)))
+          or not saved.matches_log(@header, contents, saved.slots(@shape, contents)))
     }
   }
 
   if layout.is_marked(@file.size()) { return true }
   for slot in 0..@undo_slots() {
     invariant every contents: List<u8> {
-      if io.holds(@file.name, contents) { saved.matches_log(@shape, contents, slot) }
+      if io.holds(@file.name, contents) { saved.matches_log(@header, contents, slot) }
     }
 
     record = @read_undo_slot(slot)
-    if layout.check_record(@shape, record) is some(label) and @record_of(label.tile) != record {
+    if layout.check_record(@header, record) is some(label) and @record_of(label.tile) != record {
       return true
     }
   }
