@@ -2,6 +2,7 @@
 import sim
 import server/scenarios { CommandResult, kill, read_file_bytes, run_command, write_file }
 import ./main
+import ./old_files
 import ./textbook
 
 const page = 4096
@@ -57,6 +58,20 @@ test "one table's undo log isn't put back into another table's file" with scenar
     (first, end) = each((0, 4), (1, 2), (3, 4))
     write_over("a", first * page, bytes_of("b")[first * page..end * page])
     expect_damaged("a")
+  })
+}
+
+test "a file in the first format doesn't mix with a new one" with scenarios {
+  with_tool(() => {
+    write_file("old", old_files.factored())
+    import_table("new", "1,0.5\n0.5,1")
+    expect run_command("factor new").exit_code == 0
+
+    // The header, a tile, or a record in the undo log.
+    (from, to) = each((0, 0), (2, 2), (2, 4))
+    (source, target): (Str, Str) = each(("old", "new"), ("new", "old"))
+    write_over(target, to * page, bytes_of(source)[from * page..][..page])
+    expect_damaged(target)
   })
 }
 

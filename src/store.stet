@@ -9,14 +9,15 @@ import ./progress { Progress, Stamp }
 import ./saved
 import ./tiles { Shape, Tile, Triangle }
 
-pub type Damaged = bad_header | cut_short | bad_tile(Tile)
+pub type Damaged = bad_header | cut_short | bad_tile(Tile) | mixed
 
 pub Damaged is Shown {
   fn text(self) -> LogLine {
     match self {
       :bad_header => "it isn't a matrix file, or its header is damaged"
-      :cut_short => "the file has been cut short"
+      :cut_short => "the file has been cut short, so it's damaged"
       :bad_tile(tile) => "tile {tile} is damaged"
+      :mixed => "the file is damaged: it holds parts of more than one table"
     }
   }
 }
@@ -55,7 +56,19 @@ fn Store.of(take file: io.File) -> Store {
   bytes = file.read_exact(0, layout.page_size) else fail Damaged.bad_header
   header = layout.decode_header(bytes) else fail Damaged.bad_header
   if file.size() < layout.undo_offset(header.shape) { fail Damaged.cut_short }
-  Store { file, header, shape: header.shape }
+  store = Store { file, header, shape: header.shape }
+  store.check_one_table()
+  store
+}
+
+// Looks for another table's label, among the tiles and in the undo log. A recovery would take that
+// for a torn one, and so hide the mixture. A label that's really torn is left to whatever reads it.
+fn Store.check_one_table(self) {
+  for before in 0..@shape.tile_count() + @undo_slots() {
+    end = layout.page_size + (before + 1) * layout.record_size(@shape)
+    label = @bytes_at(end - layout.label_size, layout.label_size)
+    if layout.table_of_label(label) is some(id) and id != @header.table_id { fail Damaged.mixed }
+  }
 }
 
 fn Store.bytes_at(self, offset: Int, size: Size) -> List<u8> {
