@@ -135,3 +135,79 @@ test "any pages of one file among those of another are damaged, however far each
     }
   })
 }
+
+// Runs a command, and changes its file just before one of its file operations. Returns none if it
+// had ended by then.
+fn disturbed(command: Str, operation: Int, change: concurrent fn()) -> CommandResult? {
+  (result, changed) =
+    sim.pause_at_file_operation(operation, 1m, () => run_command(command), _ => change())
+  if changed is none { none } else { result }
+}
+
+test "a run whose tiles are replaced by the same table's at another stage doesn't crash"
+    with scenarios {
+  with_tool(() => {
+    for path in ["a", "b"] { import_table(path, "4,2\n2,10") }
+    expect run_command("factor b").exit_code == 0
+
+    // This is after the stamps have been read, and before the last tile is.
+    result = disturbed("factor a", 25, () => write_file("a", bytes_of("b")))
+    expect result is some(ended) and is_damaged(ended)
+  })
+}
+
+test "a run gives no answer for a file that has since become another table's" with scenarios {
+  (table, answer): (Str, Int) = each(("4,2\n2,10", 0), ("4,2\n2,1", 1))
+  (command, pages): (Str, Size) = (each("factor a", "status a"), each(1, 2, 4))
+  with_tool(() => {
+    import_table("a", table)
+    import_table("b", "1,0.5\n0.5,1")
+    if command == "status a" { expect run_command("factor a").exit_code == answer }
+    (a, b) = (bytes_of("a"), bytes_of("b"))
+
+    // The header is read in the fifth operation. Any copy that begins after that is noticed.
+    var operation = 6
+    while disturbed(command, operation, () => write_over("a", 0, b[..pages * page]))
+        is some(result) {
+      expect is_damaged(result) and result.stdout == ""
+      write_file("a", a)
+      operation += 1
+    }
+
+    expect operation > 10
+  })
+}
+
+test "a tile that's partly another table's is damaged, whatever the answer would be"
+    with scenarios {
+  with_tool(() => {
+    import_table("a", each("4,2\n2,10", "4,2\n2,1"))
+    import_table("b", "1,0.5\n0.5,1")
+    _ = run_command("factor a")
+    write_over("a", page, bytes_of("b")[page..][..page / 2])
+    expect_damaged("a")
+  })
+}
+
+test "a recovery stops when another table is copied over its file" with scenarios {
+  with_tool(() => {
+    import_table("a", "4,2\n2,10")
+    import_table("b", "1,0.5\n0.5,1")
+    log = copy bytes_of("a")[page..]
+    expect run_command("factor a").exit_code == 0
+    (interrupted, b) = (bytes_of("a") + log, bytes_of("b"))
+
+    // With this allowance, a run does nothing but recover.
+    var operation = 1, put_back = 0
+    write_file("a", interrupted)
+    while disturbed("factor a --memory 1", operation, () => write_over("a", 0, b)) is not none {
+      a = bytes_of("a")
+      put_back += [1, 2, 3].count(at => a[at * page..][..page] != b[at * page..][..page])
+      write_file("a", interrupted)
+      operation += 1
+    }
+
+    // Nothing can stop a write that's already on its way, and there's one for each tile.
+    expect put_back == 3
+  })
+}
