@@ -211,3 +211,43 @@ test "a recovery stops when another table is copied over its file" with scenario
     expect put_back == 3
   })
 }
+
+// `cp` empties the file first, and `rsync --inplace` doesn't. Either may stop partway.
+data Copying { is_in_place: Bool, stops_after: Page? }
+
+fn copy_over(path: Str, new: [u8], copying: Copying) {
+  copied = if copying.stops_after is some(pages) { new.first_items(pages * page) } else { new }
+  if copying.is_in_place { write_over(path, 0, copied) } else { write_file(path, copied) }
+}
+
+test "whatever is copied over a run, each answer is one table's, or the file is damaged" (
+  has_factor: Bool,
+  difference: Difference?,
+  stage: Stage,
+  copying: Copying,
+  at_file_operation: u8,
+) with scenarios {
+  with_tool(() => {
+    import_table("a", textbook.csv(sample(has_factor)))
+    match difference {
+      some(other) => import_different("b", sample(has_factor), other)
+      none => write_file("b", bytes_of("a"))
+    }
+
+    advance("b", stage)
+    write_file("undisturbed", bytes_of("a"))
+    b = bytes_of("b")
+    answers = [factor("undisturbed"), factor("b")]
+    exports = [run_command("export undisturbed"), run_command("export b")]
+
+    first = disturbed(
+      "factor a --memory 12K",
+      1 + Int(at_file_operation),
+      () => copy_over("a", b, copying),
+    )
+    if first is some(result) { expect is_damaged(result) or answers.has(result) }
+
+    second = factor("a")
+    expect is_damaged(second) or (answers.has(second) and exports.has(run_command("export a")))
+  })
+}
