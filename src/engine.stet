@@ -10,7 +10,7 @@ import ./cache { Cache, Capacity }
 import ./history { History }
 import ./progress { Operation, Outcome, Progress, Stamp }
 import ./schedule { Schedule, is_cheapest, tiles_to_read }
-import ./store { Store }
+import ./store { Damaged, Store }
 import ./tiles { Shape, Tile }
 
 pub type Event = read_in(Tile) | ran(Operation) | saved(Tile) | dropped(Tile)
@@ -147,7 +147,11 @@ fn fetch(
       schedule.set_held(spare, false)
     }
 
-    cache.add(store.read_block(tile))
+    // A tile is saved before it's dropped, so only another program can have changed its stamp.
+    block = store.read_block(tile)
+    if block.stamp != schedule.progress.stamps.at(tile) { fail Damaged.changed }
+
+    cache.add(block)
     schedule.set_held(tile, true)
     report(:read_in(tile))
   }

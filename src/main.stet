@@ -120,7 +120,7 @@ fn run_factor(matrix: Path, options: Factor) -> u8 {
     if options.trace { Console.line(trace_line(event)) }
   })
 
-  if outcome is :factored { opened.check_factor() }
+  opened.confirm(outcome)
   Console.line(describe(outcome))
   match outcome {
     :factored => 0
@@ -134,7 +134,7 @@ fn run_status(matrix: Path) -> u8 {
 
   opened = store.open_to_read(matrix)
   outcome = opened.progress().outcome()
-  if outcome is :factored { opened.check_factor() }
+  opened.confirm(outcome)
   Console.line(describe(outcome))
   0
 }
@@ -149,6 +149,7 @@ fn run_export(matrix: Path) -> u8 {
 
   opened = store.open_to_read(matrix)
   outcome = opened.progress().outcome()
+  if outcome is not :factored { opened.confirm(outcome) }  // A factor is checked as it's printed.
   match outcome {
     :factored => io.with_stdout(print => csv_export.export_factor(opened, print))
     :impossible(_) => return io.report(exit_impossible, "cholesky: {describe(outcome)}")

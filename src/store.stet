@@ -5,11 +5,11 @@ import io
 import ./blocks { Block }
 import ./layout { Header, Label }
 import ./pieces { Piece }
-import ./progress { Progress, Stamp }
+import ./progress { Outcome, Progress, Stamp }
 import ./saved
 import ./tiles { Shape, Tile, Triangle }
 
-pub type Damaged = bad_header | cut_short | bad_tile(Tile) | mixed
+pub type Damaged = bad_header | cut_short | bad_tile(Tile) | mixed | changed
 
 pub Damaged is Shown {
   fn text(self) -> LogLine {
@@ -18,6 +18,7 @@ pub Damaged is Shown {
       :cut_short => "the file has been cut short, so it's damaged"
       :bad_tile(tile) => "tile {tile} is damaged"
       :mixed => "the file is damaged: it holds parts of more than one table"
+      :changed => "the file is damaged: another program changed it during this run"
     }
   }
 }
@@ -69,6 +70,11 @@ fn Store.check_one_table(self) {
     label = @bytes_at(end - layout.label_size, layout.label_size)
     if layout.table_of_label(label) is some(id) and id != @header.table_id { fail Damaged.mixed }
   }
+}
+
+// A copy over the file begins with the header, which no run ever writes.
+fn Store.check_header(self) {
+  if layout.decode_header(@bytes_at(0, layout.page_size)) != @header { fail Damaged.changed }
 }
 
 fn Store.bytes_at(self, offset: Int, size: Size) -> List<u8> {
@@ -200,8 +206,28 @@ pub spec fn has_read_factor(header: Header) -> Bool {
   }
 }
 
-// Stamps can't show damage to the numbers, so this reads the whole factor to look for it.
-pub fn Store.check_factor(self) {
+// Fails unless the file still bears out what its stamps, or a run, have said. Stamps can't show
+// damage to the numbers, so a final answer takes a reading of the whole file.
+pub fn Store.confirm(self, outcome: Outcome) {
+  match outcome {
+    :factored => @check_factor()
+    :impossible(_) => {
+      @check_records()
+      if @progress().outcome() != outcome { fail Damaged.changed }
+    }
+    :unfinished(_, _) => {}
+  }
+
+  @check_header()
+}
+
+fn Store.check_records(self) {
+  for row in 0..@shape.tiles_per_side() {
+    for column in 0..row + 1 { _ = @read_record(Tile { row, column }) }
+  }
+}
+
+fn Store.check_factor(self) {
   claim if succeeds { has_read_factor(@header) }
 
   for row in 0..@shape.tiles_per_side() {

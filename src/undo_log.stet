@@ -188,7 +188,10 @@ fn Store.roll_back(self) {
       }
 
       record = @read_undo_slot(slot)
-      if layout.check_record(@header, record) is some(label) { @write_in_place(label.tile, record) }
+      if layout.check_record(@header, record) is some(label) {
+        @check_header()
+        @write_in_place(label.tile, record)
+      }
     }
   }
 
