@@ -125,8 +125,9 @@ test "any pages of one file among those of another are damaged, however far each
     first = min(min(ends.0, ends.1), last)
     write_over("a", first * page, b[first * page..(last + 1) * page])
     if first == 0 and (last + 1) * page >= a.size {
-      // Nothing of the first file is left, so this is a whole copy.
-      for command in ["status", "factor", "export"] {
+      // Nothing of the first file is left. A copy that lacks the undo log may be a batch ahead.
+      if (last + 1) * page == b.size { expect run_command("status a") == run_command("status b") }
+      for command in ["factor", "export", "status"] {
         result = run_command("{command} a")
         expect result.exit_code != 4 and result == run_command("{command} b")
       }
