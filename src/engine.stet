@@ -104,6 +104,12 @@ fn fetch(
   operation: Operation,
   report: fn(Event),
 ) {
+  // Whatever has become of the file, a tile only comes in with the stamp that the schedule has.
+  claim before Cache.add(_, block) {
+    (old schedule).progress.stamps.has(block.tile)
+      and block.stamp == (old schedule).progress.stamps.at(block.tile)
+  }
+
   // It reads just as many tiles as the scheduler counted.
   claim if succeeds {
     Store.read_block.calls.size == tiles_to_read(old cache, operation)

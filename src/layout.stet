@@ -150,6 +150,8 @@ pub fn decode_label(header: Header, bytes: [u8]) -> Label? {
     header.shape.has(label.tile) and label.stamp.suits(label.tile)
   }
 
+  claim if result is not none { bytes.le64(0) == header.table_id }
+
   if table_of_label(bytes) != header.table_id { return none }
   (row, column) = (try Index.of(bytes.load_le32(8)), try Index.of(bytes.load_le32(12)))
   if column > row { return none }
@@ -215,6 +217,14 @@ pub spec fn is_record_of(header: Header, record: [u8], block: Block) -> Bool {
     and label.tile == block.tile
     and label.stamp == block.stamp
     and identical(decode_numbers(record[..numbers_size(header.shape)]), block.numbers)
+}
+
+// A label that's written for one table is recognized as that table's, and no other accepts it.
+pub proof fn tables_are_apart(writer: Header, reader: Header, label: Label) {
+  claim table_of_label(encode_label(writer.table_id, label)) == writer.table_id
+  claim if reader.table_id != writer.table_id {
+    decode_label(reader, encode_label(writer.table_id, label)) is none
+  }
 }
 
 // Two tiles never share a byte of the file, and none overlaps the header or the undo log.

@@ -25,12 +25,10 @@ claim never uses files except [
 
 claim never uses new_file.create except [run_import]
 
-// No command says "factored" on the word of the stamps alone.
+// No command says "factored" or "impossible" on the word of the stamps alone, or of two tables.
 claim before describe(outcome) {
-  if outcome is :factored {
-    (any store.open_to_read(_) returned opened { store.has_read_factor(opened.header) })
-      or any store.open_to_edit(_) returned opened { store.has_read_factor(opened.header) }
-  }
+  (any store.open_to_read(_) returned opened { store.has_read_enough(opened.header, outcome) })
+    or any store.open_to_edit(_) returned opened { store.has_read_enough(opened.header, outcome) }
 }
 
 // Overwrites a symmetric matrix on disk with its Cholesky factor, and resumes after a kill.

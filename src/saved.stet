@@ -94,6 +94,21 @@ pub spec fn matches_log(header: Header, contents: [u8], count: Int) -> Bool {
   }
 }
 
+// Whether the record that has this many before it, in place or in the log, is another table's.
+pub spec fn is_foreign(header: Header, contents: [u8], position: Int) -> Bool {
+  offset = layout.page_size + position * layout.record_size(header.shape)
+  record = record_at(header.shape, contents, offset)
+  record.size == layout.record_size(header.shape)
+    and layout.table_of_label(record[record.size - layout.label_size..]) is some(id)
+    and id != header.table_id
+}
+
+pub spec fn is_one_table(header: Header, contents: [u8]) -> Bool {
+  every position in 0..header.shape.tile_count() + slots(header.shape, contents) {
+    not is_foreign(header, contents, position)
+  }
+}
+
 // Whether two records have the same numbers and label. No checksum covers the padding between
 // those.
 spec fn is_same(shape: Shape, a: [u8], b: [u8]) -> Bool {

@@ -28,6 +28,8 @@ pub type Store { file: io.File, pub readonly header: Header, pub readonly shape:
 
 // Readers may share a file, but they fail with `busy` while it's being factored.
 pub fn open_to_read(path: Path) -> Store {
+  claim if succeeds { Store.of returned _ }
+
   file = io.open(path)
   file.lock(wait: 0s, shared: true)
   Store.of(file)
@@ -38,6 +40,7 @@ pub fn open_to_edit(path: Path) -> Store {
   claim never uses files except [files.read, io.open_to_write, io.File.lock, Store.roll_back]
   claim before io.open_to_write(_, create: may_create) { not may_create }
   claim if succeeds { Store.roll_back returned _ }
+  claim before Store.roll_back(_) { Store.of returned _ }
   claim before Store.roll_back(_) {
     any io.File.lock(_, _, is_shared) returned _ { not is_shared }
   }
@@ -50,6 +53,13 @@ pub fn open_to_edit(path: Path) -> Store {
 }
 
 fn Store.of(take file: io.File) -> Store {
+  claim never uses files except [files.read]
+  claim every contents: List<u8> {
+    if succeeds and io.holds(result.file.name, contents) {
+      saved.is_one_table(result.header, contents)
+    }
+  }
+
   // Reading a pipe could wait forever, and so could reading a terminal, which has no size.
   if file.stat().kind is :pipe { fail file.error(:not_file) }
   if file.size() < layout.page_size { fail Damaged.bad_header }
@@ -65,8 +75,16 @@ fn Store.of(take file: io.File) -> Store {
 // Looks for another table's label, among the tiles and in the undo log. A recovery would take that
 // for a torn one, and so hide the mixture. A label that's really torn is left to whatever reads it.
 fn Store.check_one_table(self) {
-  for before in 0..@shape.tile_count() + @undo_slots() {
-    end = layout.page_size + (before + 1) * layout.record_size(@shape)
+  claim every contents: List<u8> {
+    if succeeds and io.holds(@file.name, contents) { saved.is_one_table(@header, contents) }
+  }
+
+  for position in 0..@shape.tile_count() + @undo_slots() {
+    invariant every seen in 0..position, contents: List<u8> {
+      if io.holds(@file.name, contents) { not saved.is_foreign(@header, contents, seen) }
+    }
+
+    end = layout.page_size + (position + 1) * layout.record_size(@shape)
     label = @bytes_at(end - layout.label_size, layout.label_size)
     if layout.table_of_label(label) is some(id) and id != @header.table_id { fail Damaged.mixed }
   }
@@ -74,6 +92,13 @@ fn Store.check_one_table(self) {
 
 // A copy over the file begins with the header, which no run ever writes.
 fn Store.check_header(self) {
+  claim if succeeds {
+    last io.File.read_exact(_, at, _) returned found
+      and at == 0
+      and found is some(bytes)
+      and layout.decode_header(bytes) == @header
+  }
+
   if layout.decode_header(@bytes_at(0, layout.page_size)) != @header { fail Damaged.changed }
 }
 
@@ -206,9 +231,38 @@ pub spec fn has_read_factor(header: Header) -> Bool {
   }
 }
 
+// Whether the bytes in this tile's place have been read, and were an intact record of this table.
+spec fn has_read_record(header: Header, tile: Tile) -> Bool {
+  any io.File.read_exact(_, at, _) returned found {
+    header.shape.has(tile)
+      and at == layout.record_offset(header.shape, tile)
+      and found is some(record)
+      and layout.check_record(header, record) is some(label)
+      and label.tile == tile
+  }
+}
+
+spec fn has_read_records(header: Header) -> Bool {
+  every tile: Tile {
+    if header.shape.has(tile) { has_read_record(header, tile) }
+  }
+}
+
+pub spec fn has_read_enough(header: Header, outcome: Outcome) -> Bool {
+  match outcome {
+    :factored => has_read_factor(header)
+    :impossible(_) => has_read_records(header)
+    :unfinished(_, _) => true
+  }
+}
+
 // Fails unless the file still bears out what its stamps, or a run, have said. Stamps can't show
 // damage to the numbers, so a final answer takes a reading of the whole file.
 pub fn Store.confirm(self, outcome: Outcome) {
+  claim if succeeds {
+    has_read_enough(@header, outcome) and Store.check_header returned _
+  }
+
   match outcome {
     :factored => @check_factor()
     :impossible(_) => {
@@ -222,8 +276,16 @@ pub fn Store.confirm(self, outcome: Outcome) {
 }
 
 fn Store.check_records(self) {
+  claim if succeeds { has_read_records(@header) }
+
   for row in 0..@shape.tiles_per_side() {
-    for column in 0..row + 1 { _ = @read_record(Tile { row, column }) }
+    for column in 0..row + 1 {
+      invariant every seen: Tile {
+        if (seen.row, seen.column) < (row, column) { has_read_record(@header, seen) }
+      }
+
+      _ = @read_record(Tile { row, column })
+    }
   }
 }
 

@@ -112,6 +112,10 @@ pub fn Store.overwrite(self, blocks: [read Block]) {
       )
     }
 
+    invariant every io.File.write_at(_, at, record) returned _ {
+      at + record.size <= layout.undo_offset(@shape) + position * layout.record_size(@shape)
+    }
+
     @copy_to_undo_log(block.tile, position)
   }
 
@@ -152,8 +156,14 @@ fn Store.roll_back(self) {
       and copied == record
   }
 
+  // Each is this table's, and the file was still this table's after the copy had been read.
+  claim before io.File.write_at(_, _, record) {
+    record.le64(record.size - layout.label_size) == @header.table_id
+      and after Store.read_undo_slot(_, _) returned _ { Store.check_header returned _ }
+  }
+
   // The log is kept until each tile's place has the record that the tile resumes from. All that's
-  // read after the first change is in the log, which isn't changed.
+  // read after the first change is in the log or the header, which aren't changed.
   claim before Store.drop_undo_log(_) {
     every contents: List<u8>, tile: Tile {
       if io.holds(@file.name, contents) and @shape.has(tile) {
