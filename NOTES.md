@@ -1,10 +1,7 @@
 # Notes
 
 ## Open questions
-- **Should a tile say which matrix it's from?** Today it doesn't. If `cp` puts another matrix of the
-  same size over a file that's being factored, the run may save its own tiles into that one before
-  it crashes. The next run can then say "factored" of a mixture, which exports without complaint.
-  A mark in each tile's label would catch that, but changes the file's format.
+None.
 
 ## Rules that must always hold
 1. The factor times its mirror image is my matrix, to within rounding. If there's no factor, I'm
@@ -15,6 +12,11 @@
 5. Of the operations that are ready, the engine runs one that needs the fewest tiles read from disk.
 6. The engine stays within my memory allowance, and never makes a second copy of my matrix.
 7. A damaged or half-factored file is never passed off as the factor.
+8. Every answer and every exported row comes from one table, or else I'm told that the file is
+   damaged. A recovery never puts one table's old contents back into another table's file. Files in
+   the first format lack this protection from each other.
+9. The same table, imported twice with the same options, gives the same bytes, and so does factoring
+   each, however often it's interrupted.
 
 ## Other rules
 - Rows, columns and tiles count from 1 in everything that's printed.
@@ -33,7 +35,7 @@
 - The allowance is for `factor`, which refuses one that can't hold three tiles and its buffers, and
   says how much it needs. The other commands need room for a few rows, the stamps and a tile.
 - "Tiles read" means tiles brought into memory for an operation. Copying one to the undo log reads
-  it again, as does the last check of the factor. The scheduler and `--trace` don't count those.
+  it again, as does the last check of the file. The scheduler and `--trace` don't count those.
 - An interruption loses the updates that were only in memory, and a batch that was being written.
   They're computed again from the saved contents, so each takes effect once.
 - A recovery that has tiles to put back makes the file one byte longer until it's done.
@@ -41,8 +43,17 @@
 - While `factor` runs, any other command on that file fails as busy, without waiting.
 - `factor` on a file that's already factored or impossible repeats the answer. It changes no bytes,
   but it still needs write access and a large enough allowance, and updates the file's time.
-- Before `factor` or `status` says "factored", it reads the whole file, and exits with 4 if a tile
-  is damaged. Otherwise `status` goes by the stamps. It exits with 0 for any of its three answers.
+- Before a command says "factored" or "impossible", it reads the whole file, and exits with 4 if a
+  tile is damaged. "Unfinished" goes by the labels alone, so it doesn't vouch for the numbers.
+  `status` exits with 0 for any of its three answers.
+- Two files hold the same table if they have the same tile size and the same bits on and below the
+  diagonal. A mixture of two such files works, at whatever stages they were.
+- Another table's tile in the undo log makes a file damaged too, even after a whole copy in place.
+  A file that's found mixed when it's opened is left as it is.
+- A run notices a change to its file when it next reads a changed part, and reads the header again
+  before it answers. A write that it had already begun can still spoil the new copy, which is then
+  damaged. If the file is replaced by a rename, the run goes on with the one that it opened.
+- A file in the first format stays in it. Versions that wrote that format refuse newer files.
 - `export` checks tiles as it goes. It stops partway, with code 4, at one that's damaged, or if
   another program changes a line of a tile before it's printed.
 - A damaged tile can't be repaired. The table has to be imported again.

@@ -25,7 +25,7 @@ Build it with `stet build -o tmp/cholesky`, and put that on your PATH.
 |-|-|
 | `import CSV MATRIX` | Makes a matrix file from a square table with no headings, or from standard input for `-`. `--tile ROWS` sets a tile's side (256). The table has to be exactly symmetric, unless `--lower` says to ignore the cells above the diagonal. |
 | `factor MATRIX` | Factors the file in place, or resumes. **The original matrix is gone afterward,** even if it has no factor. `--memory SIZE` sets the allowance (64M), which may differ from run to run. `--trace` prints each operation, and each tile that's read, saved or dropped. |
-| `status MATRIX` | Says whether it's factored, impossible or unfinished. It reads a factored file through, to check it for damage. |
+| `status MATRIX` | Says whether it's factored, impossible or unfinished. It reads a factored or impossible file through, to check it for damage. |
 | `export MATRIX` | Prints the lower triangular factor as CSV. |
 
 The exit code is 0 for success, 1 if the matrix has no factor, 2 for a bad option or table or an
@@ -37,20 +37,25 @@ singular table, such as one that lists a variable twice, may get either answer.
 
 A CSV needs no final newline, so one that's cut off inside its very last number can't be detected.
 
-Don't copy another file over one that's being factored. That can leave a mixture of the two, which
-the engine can't tell from a real matrix.
+A file that holds a tile from another table is damaged, as after a copy that was interrupted or that
+landed on a run. So is one that a run finds changed under it. Each tile carries a 64-bit hash of its
+table, so two tables pass for one about once in 2^64 pairs (18 billion billion). A tile that's only
+partly another's passes its 32-bit checksum about once in four billion times.
+
+Files from before tiles had that hash, which begin with `CHOLESK1`, still resume and export. A
+mixture of two of those can't be detected, so import their tables again if you still have them.
 
 On four cores, a table of 20,000 rows (a file of 1.7 GB, which the system had room to cache) took
 about 70 seconds to factor with the default 64M. Small tiles are slower: those of 32 rows take
 about three times as long, and those of 16 about ten times.
 
 ## How it works
-The file holds the tiles on and below the diagonal, each with a checksum and a stamp that says how
-many updates it has had (src/layout.stet). The engine (src/engine.stet) keeps running the ready
-operation that needs the fewest reads (src/schedule.stet and src/ranking.stet) on the tiles in
-memory (src/cache.stet). It writes tiles back in batches, after copying their old contents to an
-undo log at the end of the file (src/undo_log.stet). That log takes at most 64 tiles, and at most an
-eighth of them, or else one.
+The file holds the tiles on and below the diagonal, each with a checksum, its table's id and a stamp
+that says how many updates it has had (src/layout.stet). The engine (src/engine.stet) keeps running
+the ready operation that needs the fewest reads (src/schedule.stet and src/ranking.stet) on the
+tiles in memory (src/cache.stet). It writes tiles back in batches, after copying their old contents
+to an undo log at the end of the file (src/undo_log.stet). That log takes at most 64 tiles, and at
+most an eighth of them, or else one.
 
 ## What's proved
 **Order of the work**
@@ -85,17 +90,27 @@ eighth of them, or else one.
 **Answers**
 - `factor` exits with 0 only if each tile was stamped as finished in the file, or has been saved so.
 - `factor` and `status` say "factored" only after reading every tile, and finding it intact and
-  finished.
+  finished. No command says "impossible" until it has read every tile and found it intact.
 - Nothing is exported unless every tile's stamp says that it's finished. Each line of a tile that's
   exported has the checksum that it had while that tile was found intact and finished.
+
+**One table**
+- A record only counts as intact, here and above, if it has the id that the header had when the file
+  was opened. So each tile that's worked on, saved, put back or exported has that id.
+- A file isn't opened, or recovered, if a label among its tiles or in its undo log is whole and has
+  another id.
+- A rollback reads the header again, and finds it the same, between reading a copy and putting it
+  back.
+- A tile only comes into memory with the stamp that the run expects.
 
 ### Where the proofs stop
 - Each proof is about one run, or one step of a recovery. That together they give the same bytes
   after any series of crashes is only tested. So is that a real crash leaves a file which meets the
   conditions above: the proofs see the writes and syncs that are asked for, and not the disk.
-- The proofs about resuming suppose that no program which ignores the lock changes the file.
+- The proofs about resuming and opening suppose that no program which ignores the lock changes the
+  file meanwhile.
 - Those about numbers say that the same arithmetic is done, and not that it's right.
-- "Intact" means that a 32-bit checksum matches. Random damage passes once in four billion times.
+- "Intact" also means that a 32-bit checksum matches. Random damage passes once in four billion times.
 
 ## What's checked as it runs
 - Each operation tests the stamps on its own tiles, so it can't be applied twice or out of turn.
@@ -110,6 +125,9 @@ eighth of them, or else one.
   writes, full disks and failed syncs, also during a recovery, and after real kills of the built
   program.
 - That a flipped bit, in a file that's in any state, gives the right factor or an error.
+- That different tables get different ids, and the same table the same one.
+- That a copy over a running command gives one table's answer or exit code 4, and never a crash.
+- That files in the first format resume to the same bytes as before, and that pipes are refused.
 - Reading the options, importing, putting the lines of an export together, and several commands at
   once.
 - That an operation takes about as long among many tiles as among few, whatever the allowance.
