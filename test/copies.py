@@ -3,6 +3,7 @@
 import os
 import shutil
 import subprocess
+from subprocess import PIPE
 
 PROGRAM = os.environ["PROGRAM"]
 ROWS = 1500
@@ -13,7 +14,8 @@ FACTOR = [PROGRAM, "factor", "--memory", "1M"]
 def import_table(path, decay):
     cells = [repr(decay ** abs(distance)) for distance in range(1 - ROWS, ROWS)]
     table = "\n".join(",".join(cells[ROWS - 1 - row:][:ROWS]) for row in range(ROWS))
-    subprocess.run([PROGRAM, "import", "-", path, "--tile", "32"], input=table, text=True, check=True)
+    command = [PROGRAM, "import", "-", path, "--tile", "32"]
+    subprocess.run(command, input=table, text=True, check=True)
 
 
 def contents(path):
@@ -33,7 +35,7 @@ factor_of_b = factor_of("b")
 for attempt in range(TRIES):
     shutil.copy("a", "m")
     command = [*FACTOR, "m", "--trace"]
-    with subprocess.Popen(command, stdout=subprocess.PIPE, stderr=subprocess.PIPE, text=True) as run:
+    with subprocess.Popen(command, stdout=PIPE, stderr=PIPE, text=True) as run:
         # The rest of the trace doesn't fit in the pipe, so the run can't end before the copy does.
         for _ in range(1 + 300 * attempt):
             run.stdout.readline()

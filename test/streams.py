@@ -1,5 +1,5 @@
 #!/usr/bin/env python3
-"""Checks that no command waits for a matrix file that's really a stream, though a CSV may be one."""
+"""Checks that no command waits for a matrix file that's a stream, though a CSV may be one."""
 import os
 import subprocess
 
