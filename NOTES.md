@@ -1,7 +1,8 @@
 # Notes
 
 ## Open questions
-None.
+1. Is a vector bad if a sum on the way to its answer overflows, though the exact answer would just
+   fit? For now it is, as a pivot is judged as computed. It takes numbers near 1e308.
 
 ## Rules that must always hold
 1. The factor times its mirror image is my matrix, to within rounding. If there's no factor, I'm
@@ -17,6 +18,11 @@ None.
    the first format lack this protection from each other.
 9. The same table, imported twice with the same options, gives the same bytes, and so does factoring
    each, however often it's interrupted.
+10. A vector's answer is right to within rounding, and its digits depend only on the table and that
+    vector.
+11. No answer is ever printed that used a damaged or unfinished tile, or another table's. But two
+    files in the first format that were mixed before the command began can't be told apart (rule 8).
+12. `multiply` and `solve` stay within my memory allowance, however many vectors I give them.
 
 ## Other rules
 - Rows, columns and tiles count from 1 in everything that's printed.
@@ -32,8 +38,9 @@ None.
   hidden draft beside it, which the next import to that name removes.
 - A matrix has at most 16,777,216 rows. A tile that's larger than the matrix is shrunk to fit.
 - A tile takes whole pages of 4,096 bytes, so very small tiles waste disk.
-- The allowance is for `factor`, which refuses one that can't hold three tiles and its buffers, and
-  says how much it needs. The other commands need room for a few rows, the stamps and a tile.
+- `factor` refuses an allowance that can't hold three tiles and its buffers, and says how much it
+  needs. So do `multiply` and `solve`, for one tile and one vector. The other commands have no
+  allowance, and need room for a few rows, the stamps and a tile.
 - "Tiles read" means tiles brought into memory for an operation. Copying one to the undo log reads
   it again, as does the last check of the file. The scheduler and `--trace` don't count those.
 - An interruption loses the updates that were only in memory, and a batch that was being written.
@@ -57,3 +64,17 @@ None.
 - `export` checks tiles as it goes. It stops partway, with code 4, at one that's damaged, or if
   another program changes a line of a tile before it's printed.
 - A damaged tile can't be repaired. The table has to be imported again.
+- `multiply` and `solve` only read. They change no file and make none, and can share one.
+- They refuse, in this order: a file that can't be opened, an allowance that's too small, a file
+  that's unfinished or impossible (as `export` does), and a CSV that can't be opened.
+- Vectors are spelled as rows are for `import`. No line or number is too long for the allowance.
+- Each answer is one line, in the input's order. A zero is `0`, never `-0`.
+- Answers wait until the allowance is full of vectors, or the input ends. With 10,000 rows and the
+  defaults, 1,000 vectors read the factor at most 6 times for `multiply` and 12 for `solve`, and
+  take about as long as factoring did, or less.
+- The first vector with a wrong width, a cell that isn't a finite number or an answer that overflows
+  ends the run with 2, after every answer before it. Its first fault from the left is the one named.
+  Vectors count from 1, without blank lines. Input that has none is refused with 2.
+- If the CSV can't be read to its end, the whole vectors before that are answered, and the code is 3.
+- The factor is always read through after the input has ended or gone bad. So damage that's there by
+  then gives 4, even with a bad vector or none. What was printed before is whole lines, and right.
