@@ -1,4 +1,5 @@
-// The arithmetic on tiles. Each tile is `side` rows of `side` numbers.
+// The arithmetic on tiles. Each tile is `side` rows of `side` numbers. A `target` may have any
+// number of rows, which don't affect each other.
 //
 // Every number has its products subtracted one at a time, from the leftmost column to the
 // rightmost, each by a fused multiply-add. Keep that order in any change here: it's why the factor
@@ -89,7 +90,7 @@ simd fn subtract_from_band(
 
 // Subtracts `left` times the mirror image of `right` from `target`.
 pub fn subtract_product(edit target: [F64], left: [F64], right: [F64], side: Length) {
-  require target.size == side * side, left.size == target.size, right.size == target.size
+  require target.size % side == 0, left.size == target.size, right.size == side * side
 
   panels = panels_of(right, side)
   target.parallel_chunks(band_rows * side, (first, edit band) => {

@@ -1,5 +1,5 @@
 // An open matrix file. Whatever is read from it is checked against its checksums.
-part undo_log
+part factor_file, undo_log
 
 import io
 import ./blocks { Block }

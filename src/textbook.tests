@@ -20,6 +20,14 @@ pub fn cholesky(matrix: Matrix) -> Answer {
   :factor(lower)
 }
 
+pub fn multiply(lower: Matrix, vector: [F64]) -> List<F64> {
+  List.filled_by(lower.size, i => {
+    var sum = 0.0
+    for k in 0..=i { sum = lower[i][k].mul_add(vector[k], sum) }
+    sum
+  })
+}
+
 pub fn times_mirror_image(left: Matrix, right: Matrix) -> Matrix {
   left.map(a => right.map(b => List.filled_by(a.size, k => a[k] * b[k]).sum()))
 }

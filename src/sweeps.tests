@@ -1,0 +1,34 @@
+import system { FakeDisk }
+import ./engine
+import ./new_file
+import ./textbook { Matrix }
+import ./tiles { Shape }
+
+with Fs, Disk, FileInfo, FileControl = FakeDisk.new()
+
+const rows = 21
+
+fn factored(matrix: Matrix, side: Length) -> FactorFile {
+  new_file.create("m", Shape { rows: matrix.size, side }, row => copy matrix[row][..=row])
+  opened = store.open_to_edit("m")
+  expect engine.factor(opened, 100, _ => {}) == :factored
+  FactorFile.of(opened)
+}
+
+fn factor_of(matrix: Matrix) -> Matrix {
+  :factor(lower) = textbook.cholesky(matrix) else panic("correlations have a factor")
+  lower
+}
+
+// These give tiles with and without padding, and whole and ragged patches and bands.
+fn each_side() -> Length { each(1, 3, 8, 13, rows) }
+fn each_batch() -> Matrix { textbook.noise(each(0, 1, 4, 37), rows, 2) }
+
+test "a product is the textbook's, bit for bit, whatever the tiles and the other vectors" {
+  (matrix, vectors) = (textbook.correlations(rows, 1), each_batch())
+  lower = factor_of(matrix)
+  var answers = copy vectors
+  multiply(factored(matrix, each_side()), edit answers)
+  expect answers == vectors.map(vector => textbook.multiply(lower, vector))
+  expect textbook.is_near(answers, textbook.times_mirror_image(vectors, lower))
+}
