@@ -114,7 +114,7 @@ simd fn solve_band(edit band: [F64], mirrored: [F64], side: Length) {
 
 // Replaces `target` with the tile that, times the mirror image of `diagonal`, gives `target`.
 pub fn solve(edit target: [F64], diagonal: [F64], side: Length) {
-  require target.size == side * side, diagonal.size == target.size
+  require target.size % side == 0, diagonal.size == side * side
 
   var mirrored = List.filled(diagonal.size, 0.0)
   for row in 0..side {

@@ -50,3 +50,56 @@ pub fn multiply(file: FactorFile, edit vectors: [Vector]) {
     target.store(edit vectors, row)
   }
 }
+
+// Replaces each vector b with the x for which the table times x is b. The table is the factor times
+// its mirror image, so this undoes one and then the other.
+pub fn solve(file: FactorFile, edit vectors: [Vector]) {
+  substitute(file, edit vectors, is_upward: false)
+  substitute(file, edit vectors, is_upward: true)
+}
+
+// Going down undoes the factor, and going up undoes its mirror image. With its rows and columns in
+// reverse order, that is lower triangular too, so the same kernels do both.
+fn substitute(file: FactorFile, edit vectors: [Vector], is_upward: Bool) {
+  (side, last) = (file.shape.side, file.shape.tiles_per_side() - 1)
+  var target = Strip(vectors.size, side), source = Strip(vectors.size, side)
+  for step in 0..last + 1 {
+    row = if is_upward { last - step } else { step }
+    target.load(vectors, row)
+    if is_upward { target.numbers.reverse() }
+
+    for earlier in 0..step {
+      column = if is_upward { last - earlier } else { earlier }
+      source.load(vectors, column)
+      if is_upward { source.numbers.reverse() }
+
+      tile = tile_to_undo(file, Tile { row: max(row, column), column: min(row, column) }, is_upward)
+      kernels.subtract_product(edit target.numbers, source.numbers, tile, side)
+    }
+
+    diagonal = tile_to_undo(file, Tile { row, column: row }, is_upward)
+    kernels.solve(edit target.numbers, diagonal, side)
+    if is_upward { target.numbers.reverse() }
+    target.store(edit vectors, row)
+  }
+}
+
+fn tile_to_undo(file: FactorFile, tile: Tile, is_upward: Bool) -> List<F64> {
+  side = file.shape.side
+  var numbers = file.read_tile(tile)
+
+  // Dividing by the padding's zeros would make NaNs, which would spread to the rows above.
+  if tile.is_diagonal() {
+    for row in file.shape.rows_in(tile)..side { numbers[row * side + row] = 1.0 }
+  }
+
+  if is_upward {
+    for row in 0..side {
+      for column in 0..row { numbers.swap(row * side + column, column * side + row) }
+    }
+
+    numbers.reverse()
+  }
+
+  numbers
+}

@@ -32,3 +32,12 @@ test "a product is the textbook's, bit for bit, whatever the tiles and the other
   expect answers == vectors.map(vector => textbook.multiply(lower, vector))
   expect textbook.is_near(answers, textbook.times_mirror_image(vectors, lower))
 }
+
+test "a solution is the textbook's, bit for bit, and the table times it is the vector" {
+  (matrix, vectors) = (textbook.correlations(rows, 1), each_batch())
+  lower = factor_of(matrix)
+  var answers = copy vectors
+  solve(factored(matrix, each_side()), edit answers)
+  expect answers == vectors.map(vector => textbook.solve(lower, vector))
+  expect textbook.is_near(textbook.times_mirror_image(answers, matrix), vectors)
+}

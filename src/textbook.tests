@@ -28,6 +28,22 @@ pub fn multiply(lower: Matrix, vector: [F64]) -> List<F64> {
   })
 }
 
+// Substitutes forward, and then back.
+pub fn solve(lower: Matrix, vector: [F64]) -> List<F64> {
+  var x = copy vector
+  for i in 0..x.size {
+    for k in 0..i { x[i] = (-lower[i][k]).mul_add(x[k], x[i]) }
+    x[i] /= lower[i][i]
+  }
+
+  for i in reverse 0..x.size {
+    for k in reverse i + 1..x.size { x[i] = (-lower[k][i]).mul_add(x[k], x[i]) }
+    x[i] /= lower[i][i]
+  }
+
+  x
+}
+
 pub fn times_mirror_image(left: Matrix, right: Matrix) -> Matrix {
   left.map(a => right.map(b => List.filled_by(a.size, k => a[k] * b[k]).sum()))
 }
