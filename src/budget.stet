@@ -47,6 +47,27 @@ pub fn capacity_for(shape: Shape, memory: Size) -> Capacity? {
   (memory - fixed_bytes(shape)) / bytes_per_held_tile(shape)
 }
 
+// A vector's place in a list that grows by doubling, and the rounding of a short one.
+const bytes_per_vector_entry = 128
+
+// A sweep also has two strips, each with a tile's width of every vector.
+fn bytes_per_vector(shape: Shape) -> Int {
+  allocated(shape.rows * layout.number_size)
+    + 2 * allocated(layout.line_size(shape))
+    + bytes_per_vector_entry
+}
+
+// Returns the memory that it takes to multiply or solve this many vectors at once.
+pub fn memory_for_vectors(shape: Shape, vectors: Size) -> Int {
+  fixed_bytes(shape) + bytes_per_held_tile(shape) + vectors * bytes_per_vector(shape)
+}
+
+// Returns how many vectors fit in `memory` bytes, or none if not even one does.
+pub fn vectors_for(shape: Shape, memory: Size) -> Size? {
+  if memory < memory_for_vectors(shape, 1) { return none }
+  (memory - memory_for_vectors(shape, 0)) / bytes_per_vector(shape)
+}
+
 // Returns the most tiles to overwrite at once, which is the most that the undo log holds. Even with
 // memory for the whole matrix, the log mustn't become a second copy of it.
 pub fn batch_limit(shape: Shape) -> Size {
@@ -58,6 +79,10 @@ pub fn batch_limit(shape: Shape) -> Size {
 
 test "64 MiB holds 100 tiles of the usual size" {
   expect capacity_for(Shape { rows: 10_000, side: 256 }, 64 << 20) == 100
+}
+
+test "64 MiB holds 618 vectors of 10,000 numbers, so 1,000 take two batches" {
+  expect vectors_for(Shape { rows: 10_000, side: 256 }, 64 << 20) == 618
 }
 
 test "the least memory holds three tiles" (shape: Shape) {

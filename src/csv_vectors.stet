@@ -10,6 +10,7 @@ pub type BadVector =
   | not_a_number(vector: Int, column: Int)
   | too_narrow(vector: Int, found: Int, expected: Int)
   | too_wide(vector: Int, expected: Int)
+  | overflows(vector: Int)
 
 pub BadVector is Shown {
   fn text(self) -> LogLine {
@@ -19,6 +20,7 @@ pub BadVector is Shown {
       :too_narrow(vector, found, expected) =>
         "vector {vector} has a width of {found}, and not {expected}"
       :too_wide(vector, expected) => "vector {vector} has a width of more than {expected}"
+      :overflows(vector) => "vector {vector} has an answer that overflows"
     }
   }
 }

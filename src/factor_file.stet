@@ -11,3 +11,5 @@ pub fn FactorFile.read_tile(self, tile: Tile) -> List<F64> {
   if label.stamp is not :finished { fail Damaged.changed }
   layout.decode_numbers(record[..layout.numbers_size(@shape)])
 }
+
+pub fn FactorFile.check_header(self) { @store.check_header() }

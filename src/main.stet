@@ -2,15 +2,17 @@
 import cli
 import io
 import settings
+import ./answers { Question }
 import ./budget
 import ./cache
 import ./csv_export
 import ./csv_import { BadTable }
+import ./csv_vectors { BadVector }
 import ./engine { Event }
 import ./layout
 import ./new_file
 import ./progress { Outcome }
-import ./store { Damaged }
+import ./store { Damaged, FactorFile, Store }
 import ./tiles { Length }
 
 // Once a matrix file exists, only a batch behind the undo log, or its rollback, can change it.
@@ -37,15 +39,23 @@ type Command =
   | factor(matrix: cli.File, Factor)  // factor it in place, or go on from where a run stopped
   | status(matrix: cli.File)  // say how far the factoring has come
   | export_factor(matrix: cli.File)  // print the factor as CSV
+  | multiply(matrix: cli.File, csv: cli.FileOrDash, Use)  // print the factor times each vector
+  | solve(matrix: cli.File, csv: cli.FileOrDash, Use)  // solve the table against each vector
 
 data Import {
   tile: Length = 256,  // rows in a tile
   lower: Bool,         // ignore the cells above the diagonal
 }
 
+const default_memory = Memory { bytes: 64 << 20 }
+
 data Factor {
-  memory: Memory = Memory { bytes: 64 << 20 },  // the memory allowance, such as 500K, 64M or 2G
+  memory: Memory = default_memory,  // the memory allowance, such as 500K, 64M or 2G
   trace: Bool,  // print each operation, and each tile that's read, saved or dropped
+}
+
+data Use {
+  memory: Memory = default_memory,  // the memory allowance, for the vectors as well as the tiles
 }
 
 data Memory { bytes: Size }
@@ -53,6 +63,7 @@ data Memory { bytes: Size }
 Command is cli.Cli { import_table as "import", export_factor as "export" }
 Import is cli.Cli { tile as "--tile ROWS" }
 Factor is cli.Cli { memory as "--memory SIZE" }
+Use is cli.Cli { memory as "--memory SIZE" }
 
 Memory is Shown {
   fn text(self) -> Text { "{@bytes}" }
@@ -89,6 +100,21 @@ fn trace_line(event: Event) -> LogLine {
   }
 }
 
+fn refuse_allowance(least: Int) -> u8 {
+  claim result == exit_refused
+
+  io.report(exit_refused, "cholesky: this file needs --memory {least.ceil_div(1024)}K or more")
+}
+
+// Returns the exit code, if the file holds no factor.
+fn refuse_unless_factored(opened: Store) -> u8? {
+  outcome = opened.progress().outcome()
+  if outcome is :factored { return none }  // Its tiles are checked as they're used.
+  opened.confirm(outcome)
+  exit_code = if outcome is :impossible(_) { exit_impossible } else { exit_refused }
+  io.report(exit_code, "cholesky: {describe(outcome)}")
+}
+
 fn run_import(csv: Path?, matrix: Path, options: Import) -> u8 {
   shape = csv_import.import_table(io.reader_or_stdin(csv), matrix, options.tile, options.lower)
   Console.print("imported {shape.rows} by {shape.rows}, in tiles of {shape.side} by {shape.side}")
@@ -109,10 +135,8 @@ fn run_factor(matrix: Path, options: Factor) -> u8 {
   }
 
   opened = store.open_to_edit(matrix)
-  capacity = budget.capacity_for(opened.shape, options.memory.bytes) else {
-    least_kib = budget.least_memory(opened.shape).ceil_div(1024)
-    return io.report(exit_refused, "cholesky: this file needs --memory {least_kib}K or more")
-  }
+  capacity = budget.capacity_for(opened.shape, options.memory.bytes)
+    else return refuse_allowance(budget.least_memory(opened.shape))
 
   outcome = engine.factor(opened, capacity, event => {
     if options.trace { Console.line(trace_line(event)) }
@@ -146,13 +170,21 @@ fn run_export(matrix: Path) -> u8 {
   claim before csv_export.export_factor(_, _) { last progress.Progress.outcome returned :factored }
 
   opened = store.open_to_read(matrix)
-  outcome = opened.progress().outcome()
-  if outcome is not :factored { opened.confirm(outcome) }  // A factor is checked as it's printed.
-  match outcome {
-    :factored => io.with_stdout(print => csv_export.export_factor(opened, print))
-    :impossible(_) => return io.report(exit_impossible, "cholesky: {describe(outcome)}")
-    :unfinished(_, _) => return io.report(exit_refused, "cholesky: {describe(outcome)}")
-  }
+  if refuse_unless_factored(opened) is some(exit_code) { return exit_code }
+  io.with_stdout(print => csv_export.export_factor(opened, print))
+  0
+}
+
+fn run_vectors(question: Question, matrix: Path, csv: Path?, options: Use) -> u8 {
+  opened = store.open_to_read(matrix)
+  batch_size = budget.vectors_for(opened.shape, options.memory.bytes)
+    else return refuse_allowance(budget.memory_for_vectors(opened.shape, 1))
+
+  if refuse_unless_factored(opened) is some(exit_code) { return exit_code }
+  file = FactorFile.of(opened)
+  io.with_stdout(print => {
+    answers.answer_all(question, file, io.reader_or_stdin(csv), batch_size, print)
+  })
 
   0
 }
@@ -163,6 +195,8 @@ fn run(command: Command) -> u8 {
     :factor(matrix, options) => run_factor(matrix.path(), options)
     :status(matrix) => run_status(matrix.path())
     :export_factor(matrix) => run_export(matrix.path())
+    :multiply(matrix, csv, options) => run_vectors(:multiply, matrix.path(), csv.path(), options)
+    :solve(matrix, csv, options) => run_vectors(:solve, matrix.path(), csv.path(), options)
   }
 }
 
@@ -171,6 +205,7 @@ fn main() -> u8 {
   run(command) catch failure {
     match failure {
       BadTable(problem) => io.report(exit_refused, "cholesky: {problem}")
+      BadVector(problem) => io.report(exit_refused, "cholesky: {problem}")
       io.Error(problem) => io.report(exit_file_error, "cholesky: {problem}")
       Damaged(problem) => io.report(exit_damaged, "cholesky: {problem}")
     }

@@ -1,0 +1,63 @@
+// Prints an answer for each vector. As many as fit in memory share a reading of the factor.
+import io
+import ./csv_vectors { BadVector, Vectors }
+import ./store { Damaged, FactorFile }
+import ./sweeps { Vector }
+
+pub type Question = multiply | solve
+
+pub fn answer_all(
+  question: Question,
+  file: FactorFile,
+  take input: io.Reader,
+  batch_size: Size,
+  print: fn([u8]) fails io.Error,
+) fails io.Error | Damaged | BadVector {
+  require batch_size >= 1
+
+  var vectors = Vectors(input, file.shape.rows), answered = 0
+  loop {
+    var batch = List<Vector>()
+    read_batch(edit vectors, edit batch, batch_size) catch failure {
+      // One of the vectors before the fault may overflow, and then that's the first bad one.
+      answer_batch(question, file, edit batch, answered, print)
+      fail failure
+    }
+
+    // Even an empty batch reads the factor, so that damage is never hidden by how the input ends.
+    answer_batch(question, file, edit batch, answered, print)
+    if batch.size < batch_size { return }
+    answered += batch.size
+  }
+}
+
+fn read_batch(edit vectors: Vectors, edit batch: List<Vector>, batch_size: Size) {
+  while batch.size < batch_size and vectors.next() is some(vector) { batch.push(vector) }
+}
+
+fn answer_batch(
+  question: Question,
+  file: FactorFile,
+  edit batch: [Vector],
+  answered: Int,
+  print: fn([u8]) fails io.Error,
+) fails io.Error | Damaged | BadVector {
+  match question {
+    :multiply => sweeps.multiply(file, edit batch)
+    :solve => sweeps.solve(file, edit batch)
+  }
+
+  file.check_header()
+  for at, answer in batch {
+    // Once a sum has overflowed, it stays infinite or NaN.
+    if not answer.all(number => number.is_finite()) { fail BadVector.overflows(answered + at + 1) }
+    print_answer(answer, print)
+  }
+}
+
+// This goes a number at a time, since the line would take three times the vector's memory.
+fn print_answer(answer: [F64], print: fn([u8]) fails io.Error) {
+  for column, number in answer {
+    print(if column + 1 < answer.size { "{number}," } else { "{number}\n" })
+  }
+}

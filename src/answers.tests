@@ -1,0 +1,144 @@
+// These tests run `multiply` and `solve` through the real main, on a simulated machine.
+import server/scenarios { CommandResult, run_command, write_file }
+import ./budget
+import ./main
+import ./textbook { Matrix }
+import ./tiles
+
+const small_table = "4,2,-2\n2,10,2\n-2,2,6\n"
+
+fn with_tool(scene: fn()) { scenarios.run(main.main, autostart: false, scene) }
+
+fn make_factor(path: Str, table: Str, side: Int = 2) {
+  expect run_command("import - {path} --tile {side}", input: table).exit_code == 0
+  expect run_command("factor {path}").exit_code == 0
+}
+
+fn failed(exit_code: Int, message: Str, stdout: Str = "") -> CommandResult {
+  CommandResult { exit_code, stdout, stderr: "cholesky: {message}\n" }
+}
+
+fn each_command() -> Str { each("multiply", "solve") }
+
+// With the small table, these hold one vector, two, three, and all that a test has.
+fn each_allowance() -> Str { each("11200", "11400", "11600", "1M") }
+
+test "each vector is multiplied by the factor" with scenarios {
+  with_tool(() => {
+    make_factor("t.chol", small_table)
+    write_file("draws.csv", "1,1,1\n\n 0.5, -1 ,2\n-0,-0,-0\n1,0,0")
+    expect run_command("multiply t.chol draws.csv")
+      == CommandResult { stdout: "2,4,2\n1,-2.5,2.5\n0,0,0\n2,1,-1\n" }
+  })
+}
+
+test "the table is solved against each vector" with scenarios {
+  with_tool(() => {
+    make_factor("t.chol", small_table)
+    input = "2,28,20\n4,2,-2\n-2.5,-0.5,2.5\n"
+    expect run_command("solve t.chol - --memory {each_allowance()}", input: input)
+      == CommandResult { stdout: "1,2,3\n1,0,0\n-0.5,0,0.25\n" }
+  })
+}
+
+test "every answer before the first bad vector is printed, and none after" with scenarios {
+  with_tool(() => {
+    make_factor("t.chol", small_table)
+    operands = "t.chol - --memory {each_allowance()}"
+    expect run_command("solve {operands}", input: "2,28,20\n\n4,2,-2\n1,2\n2,28,20\n")
+      == failed(2, "vector 3 has a width of 2, and not 3", "1,2,3\n1,0,0\n")
+    expect run_command("multiply {operands}", input: "0,0,1\n1e308,0,0\n1,1,1\n1,x,1\n")
+      == failed(2, "vector 2 has an answer that overflows", "0,0,2\n")
+  })
+}
+
+test "input that's empty or can't be read is refused" with scenarios {
+  command = each_command()
+  with_tool(() => {
+    make_factor("m", small_table)
+    expect run_command("{command} m -", input: "\n \n") == failed(2, "the input has no vectors")
+    expect run_command("{command} m absent") == failed(3, `"absent": no such file or folder`)
+    expect run_command("{command} m .").exit_code == 3
+  })
+}
+
+test "a file with no factor is refused as export refuses it, whatever the vectors" with scenarios {
+  (path, exit_code): (Str, Int) = each(("unfinished", 2), ("impossible", 1), ("absent", 3))
+  with_tool(() => {
+    _ = run_command("import - unfinished --tile 2", input: small_table)
+    _ = run_command("import - impossible", input: "1,2\n2,1\n")
+    _ = run_command("factor impossible")
+    refusal = run_command("export {path}")
+    expect refusal.exit_code == exit_code
+    for command in ["multiply", "solve"] {
+      for input in ["1,1,1\n", "x\n", ""] {
+        expect run_command("{command} {path} -", input: input) == refusal
+      }
+    }
+  })
+}
+
+test "an allowance that can't hold a vector is refused, with the least that would" with scenarios {
+  command = each_command()
+  with_tool(() => {
+    make_factor("m", small_table)
+    for memory in ["16", "10K"] {
+      expect run_command("{command} m - --memory {memory}", input: "1,1,1\n")
+        == failed(2, "this file needs --memory 11K or more")
+    }
+
+    expect run_command("{command} m - --memory 11K", input: "1,1,1\n").exit_code == 0
+  })
+}
+
+test "the allowances above hold what they're said to" {
+  shape = tiles.Shape { rows: 3, side: 2 }
+  expect [11200, 11400, 11600].map(memory => budget.vectors_for(shape, memory) else 0) == [1, 2, 3]
+}
+
+type Rows = Int where 1 <= it <= 6
+type Count = Int where 1 <= it <= 7
+type Cell = Int where 0 <= it < awkward.size
+
+// These make zeros of both signs, overflows and underflows likely.
+const awkward = [0.0, 1.0, -1.0, 0.1, -0.0, 3.0, 1e-170, 5e-324, 1e160, -1e308]
+
+// What a command should make of these vectors, one at a time.
+fn expected(question: Question, lower: Matrix, vectors: Matrix) -> CommandResult {
+  var stdout = ""
+  for at, vector in vectors {
+    answer = match question {
+      :multiply => textbook.multiply(lower, vector)
+      :solve => textbook.solve(lower, vector)
+    }
+
+    if answer.any(number => not number.is_finite()) {
+      return failed(2, "vector {at + 1} has an answer that overflows", stdout)
+    }
+
+    stdout.add(textbook.csv([answer]) + "\n")
+  }
+
+  CommandResult { stdout }
+}
+
+test "any vectors get the textbook's digits, whatever the tiles and the allowance" (
+  question: Question,
+  rows: Rows,
+  side: Rows,
+  batch_size: Count,
+  count: Count,
+  cells: [[Cell; 6]; 7],
+  is_table_tiny: Bool,
+) with scenarios {
+  scale = if is_table_tiny { 1e-200 } else { 3.0 }
+  matrix = textbook.correlations(rows, 1).map(row => row.map(number => number * scale))
+  :factor(lower) = textbook.cholesky(matrix) else panic("correlations have a factor")
+  vectors = List.filled_by(count, i => List.filled_by(rows, j => awkward[cells[i][j]]))
+  memory = budget.memory_for_vectors(tiles.Shape { rows, side: min(side, rows) }, batch_size)
+  with_tool(() => {
+    make_factor("m", textbook.csv(matrix), side)
+    expect run_command("{question.name} m - --memory {memory}", input: textbook.csv(vectors))
+      == expected(question, lower, vectors)
+  })
+}
