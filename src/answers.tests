@@ -1,6 +1,8 @@
 // These tests run `multiply` and `solve` through the real main, on a simulated machine.
-import server/scenarios { CommandResult, run_command, write_file }
+import sim
+import server/scenarios { CommandResult, read_file_bytes, run_command, start_command, write_file }
 import ./budget
+import ./layout
 import ./main
 import ./textbook { Matrix }
 import ./tiles
@@ -140,5 +142,133 @@ test "any vectors get the textbook's digits, whatever the tiles and the allowanc
     make_factor("m", textbook.csv(matrix), side)
     expect run_command("{question.name} m - --memory {memory}", input: textbook.csv(vectors))
       == expected(question, lower, vectors)
+  })
+}
+
+fn bytes_of(path: Str) -> List<u8> { read_file_bytes(path) else panic("the file was imported") }
+
+// Returns a file as the first format would have it.
+fn without_ids(bytes: [u8]) -> List<u8> {
+  header = layout.decode_header(bytes[..layout.page_size]) else panic("the file was imported")
+  var older = layout.encode_header(layout.Header { ..header, table_id: layout.no_table_id })
+  for record in bytes[layout.page_size..].chunks(layout.record_size(header.shape)) {
+    label = layout.check_record(header, record) else panic("the file is intact")
+    older.extend(record[..record.size - layout.label_size])
+    older.extend(layout.encode_label(layout.no_table_id, label))
+  }
+
+  older
+}
+
+type Harm = flipped_bit(page: Size) | foreign_page(page: Size) | replaced | unfactored | cut_short
+
+fn harmed(take bytes: List<u8>, harm: Harm, other: [u8], imported: [u8]) -> List<u8> {
+  match harm {
+    :flipped_bit(page) => bytes[page * 4096 + 6] ^= 1
+    :foreign_page(page) => bytes[page * 4096..][..4096].copy_from(other[page * 4096..][..4096])
+    :replaced => bytes = copy other
+    :unfactored => bytes = copy imported
+    :cut_short => bytes.truncate(3 * 4096)
+  }
+
+  bytes
+}
+
+// Returns the bytes of the small table's factor, before and after some harm.
+fn each_harm(is_first_format: Bool) -> (List<u8>, List<u8>) {
+  harm: Harm = each(
+    :flipped_bit(0),
+    :flipped_bit(1),
+    :flipped_bit(2),
+    :foreign_page(2),
+    :foreign_page(3),
+    :replaced,
+    :unfactored,
+    :cut_short,
+  )
+  make_factor("m", small_table)
+  make_factor("other", "9,3,3\n3,5,3\n3,3,3\n")
+  _ = run_command("import - imported --tile 2", input: small_table)
+  files = ["m", "other", "imported"].map(path => {
+    if is_first_format { without_ids(bytes_of(path)) } else { bytes_of(path) }
+  })
+
+  (files[0], harmed(files[0], harm, files[1], files[2]))
+}
+
+test "harm between two batches ends the run with 4, after the right answers" with scenarios {
+  (command, answer): (Str, Str) = each(("multiply", "4,86,66\n"), ("solve", "1,2,3\n"))
+  with_tool(() => {
+    (intact, spoiled) = each_harm(each(false, true))
+    write_file("m", intact)
+    running = start_command("{command} m - --memory 11200")
+    running.type_text("2,28,20\n")
+    expect scenarios.becomes_true(1m, () => running.stdout() == answer)
+
+    write_file("m", spoiled)
+    running.type_text(each("2,28,20\n", "x\n", ""))
+    running.close_input()
+    expect running.wait_for_exit(1m) == 4
+    expect running.stdout() == answer and running.stderr().contains("damaged")
+  })
+}
+
+test "whenever the file is harmed, all that's printed is whole lines, and right" with scenarios {
+  (command, answer): (Str, Str) = each(("multiply", "4,86,66\n"), ("solve", "1,2,3\n"))
+  with_tool(() => {
+    (intact, spoiled) = each_harm(false)
+
+    // By this operation, the header and the stamps have been read.
+    var operation = 16, noticed = 0
+    loop {
+      write_file("m", intact)
+      (result, change) = sim.pause_at_file_operation(
+        operation,
+        1m,
+        () => run_command("{command} m - --memory 11400", input: "2,28,20\n".repeat(3)),
+        _ => write_file("m", spoiled),
+      )
+      if change is none { break }
+
+      // Harm can only go unnoticed in a part that isn't read again.
+      if result != CommandResult { stdout: answer.repeat(3) } {
+        expect result.exit_code == 4 and (result.stdout == "" or result.stdout == answer.repeat(2))
+        noticed += 1
+      }
+
+      operation += 1
+    }
+
+    expect noticed >= 4
+  })
+}
+
+test "several can use one file at once, but not with a run that factors it" with scenarios {
+  with_tool(() => {
+    make_factor("m", small_table)
+    before = bytes_of("m")
+    running = [
+      start_command("multiply m - --memory 11200"),
+      start_command("solve m - --memory 11200"),
+    ]
+    for run in running { run.type_text("2,28,20\n") }
+    expect scenarios.becomes_true(1m, () => running.all(run => run.stdout() != ""))
+    expect run_command("export m").exit_code == 0 and run_command("factor m").exit_code == 3
+
+    for run in running { run.close_input() }
+    expect running.all(run => run.wait_for_exit(1m) == 0)
+    expect running.map(run => run.stdout()) == ["4,86,66\n", "1,2,3\n"]
+    expect bytes_of("m") == before
+
+    (_, refusals) = sim.pause_at_file_operation(
+      10,
+      1m,
+      () => run_command("factor m"),
+      _ => {
+        ["export m", "multiply m -", "solve m -"].map(command => run_command(command))
+      },
+    )
+    expect refusals is some(results)
+      and results.all(result => result == results[0] and result.exit_code == 3)
   })
 }

@@ -1,14 +1,30 @@
 // A matrix file that's been factored, for the commands that read its tiles again and again.
 part of store
 
-pub type FactorFile { store: Store, pub readonly shape: Shape }
+// Files in the first format have no table id. So this keeps the checksum that each tile's numbers
+// had at the start, which tells if another such file is copied over this one during the run.
+pub type FactorFile { store: Store, checksums: Triangle<u32>, pub readonly shape: Shape }
 
-pub fn FactorFile.of(take store: Store) -> FactorFile { FactorFile { shape: store.shape, store } }
+pub fn FactorFile.of(take store: Store) -> FactorFile {
+  shape = store.shape
+  var checksums = Triangle.filled(shape.tiles_per_side(), u32(0))
+  for row in 0..shape.tiles_per_side() {
+    for column in 0..row + 1 {
+      tile = Tile { row, column }
+      checksums.set(tile, store.label_in_place(tile).numbers_checksum)
+    }
+  }
+
+  FactorFile { store, checksums, shape }
+}
 
 // Each reading is checked afresh, since the file may have changed since the last.
 pub fn FactorFile.read_tile(self, tile: Tile) -> List<F64> {
   (label, record) = @store.read_record(tile)
-  if label.stamp is not :finished { fail Damaged.changed }
+  if label.stamp is not :finished or label.numbers_checksum != @checksums.at(tile) {
+    fail Damaged.changed
+  }
+
   layout.decode_numbers(record[..layout.numbers_size(@shape)])
 }
 

@@ -35,6 +35,14 @@ fn expect_damaged(path: Str) {
     expect is_damaged(result) and result.stdout == ""
   }
 
+  // The damage is reported even if there's no good vector.
+  for command in ["multiply", "solve"] {
+    for input in ["1,1\n", "1,1,1,1\n", ""] {
+      result = run_command("{command} {path} -", input: input)
+      expect is_damaged(result) and result.stdout == ""
+    }
+  }
+
   expect bytes_of(path) == before
 }
 

@@ -47,6 +47,8 @@ test "a file in the first format resumes, and ends with the bytes it always did"
     expect run_command("status m") == CommandResult { stdout: status }
     expect run_command("factor m") == CommandResult { stdout: "factored\n" }
     expect run_command("export m") == CommandResult { stdout: "2,0\n1,3\n" }
+    expect run_command("multiply m -", input: "1,1") == CommandResult { stdout: "2,4\n" }
+    expect run_command("solve m -", input: "6,12") == CommandResult { stdout: "1,1\n" }
     expect read_file_bytes("m") == factored()
   })
 }

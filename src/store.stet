@@ -156,8 +156,12 @@ fn Store.stamp_in_place(self, tile: Tile) -> Stamp {
     }
   }
 
+  @label_in_place(tile).stamp
+}
+
+fn Store.label_in_place(self, tile: Tile) -> Label {
   bytes = @bytes_at(layout.label_offset(@shape, tile), layout.label_size)
-  label_of(tile, layout.decode_label(@header, bytes)).stamp
+  label_of(tile, layout.decode_label(@header, bytes))
 }
 
 fn Store.stamps_in_undo_log(self) -> Map<Tile, Stamp> {
