@@ -11,8 +11,8 @@ def run(*arguments):
 
 
 def expect_refused(path, exit_code, message):
-    for command in ["factor", "status", "export"]:
-        result = run(command, path)
+    for command, *csv in [["factor"], ["status"], ["export"], ["multiply", "-"], ["solve", "-"]]:
+        result = run(command, path, *csv)
         assert (result.returncode, result.stdout) == (exit_code, ""), result
         assert message in result.stderr, result
 
@@ -32,3 +32,7 @@ expect_refused(os.devnull, 4, "it isn't a matrix file")
 
 with subprocess.Popen(["timeout", "20", "sh", "-c", r"printf '4,2\n2,10' > pipe"]):
     assert run("import", "pipe", "m").stdout == "imported 2 by 2, in tiles of 2 by 2\n"
+
+assert run("factor", "m").returncode == 0
+with subprocess.Popen(["timeout", "20", "sh", "-c", "printf 6,12 > pipe"]):
+    assert run("solve", "m", "pipe").stdout == "1,1\n"
