@@ -15,6 +15,8 @@ pub fn answer_all(
 ) fails io.Error | Damaged | BadVector {
   require batch_size >= 1
 
+  claim before answer_batch(_, _, batch, _, _) { batch.size <= batch_size }
+
   var vectors = Vectors(input, file.shape.rows), answered = 0
   loop {
     var batch = List<Vector>()
@@ -42,6 +44,12 @@ fn answer_batch(
   answered: Int,
   print: fn([u8]) fails io.Error,
 ) fails io.Error | Damaged | BadVector {
+  // Nothing is printed until this batch has had a whole reading of the factor, and of the header.
+  claim before print_answer(_, _) { file.was_read() and store.Store.check_header returned _ }
+  claim before print_answer(answer, _) {
+    every number in answer { number.is_finite() }
+  }
+
   match question {
     :multiply => sweeps.multiply(file, edit batch)
     :solve => sweeps.solve(file, edit batch)

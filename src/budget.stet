@@ -62,8 +62,25 @@ pub fn memory_for_vectors(shape: Shape, vectors: Size) -> Int {
   fixed_bytes(shape) + bytes_per_held_tile(shape) + vectors * bytes_per_vector(shape)
 }
 
+pub spec fn holds_vectors(shape: Shape, vectors: Int, memory: Int) -> Bool {
+  fits(shape, 1, memory - vectors * bytes_per_vector(shape))
+}
+
 // Returns how many vectors fit in `memory` bytes, or none if not even one does.
 pub fn vectors_for(shape: Shape, memory: Size) -> Size? {
+  claim (result is none) == (memory < memory_for_vectors(shape, 1))
+  claim if result is some(vectors) {
+    vectors >= 1
+      and holds_vectors(shape, vectors, memory)
+      and not holds_vectors(shape, vectors + 1, memory)
+  }
+
+  // However the overheads are estimated, there's room for the numbers in these, in two strips, and
+  // in a tile and two buffers.
+  claim if result is some(vectors) {
+    8 * (vectors * (shape.rows + 2 * shape.side) + 3 * shape.side * shape.side) <= memory
+  }
+
   if memory < memory_for_vectors(shape, 1) { return none }
   (memory - memory_for_vectors(shape, 0)) / bytes_per_vector(shape)
 }

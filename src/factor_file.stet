@@ -4,6 +4,7 @@ part of store
 // Files in the first format have no table id. So this keeps the checksum that each tile's numbers
 // had at the start, which tells if another such file is copied over this one during the run.
 pub type FactorFile { store: Store, checksums: Triangle<u32>, pub readonly shape: Shape }
+  claim @shape == @store.shape
 
 pub fn FactorFile.of(take store: Store) -> FactorFile {
   shape = store.shape
@@ -18,8 +19,27 @@ pub fn FactorFile.of(take store: Store) -> FactorFile {
   FactorFile { store, checksums, shape }
 }
 
+pub spec fn FactorFile.was_tile_read(self, tile: Tile) -> Bool {
+  has_read_piece(@store.header, tile)
+}
+
+pub spec fn FactorFile.was_read(self) -> Bool { has_read_factor(@store.header) }
+
 // Each reading is checked afresh, since the file may have changed since the last.
 pub fn FactorFile.read_tile(self, tile: Tile) -> List<F64> {
+  claim if succeeds { @was_tile_read(tile) }
+
+  // The numbers are from the very bytes that were found intact, finished and unchanged.
+  claim if succeeds {
+    any io.File.read_exact(_, at, _) returned found {
+      at == layout.record_offset(@shape, tile)
+        and found is some(record)
+        and layout.check_record(@store.header, record)
+          == Label { tile, stamp: :finished, numbers_checksum: @checksums.at(tile) }
+        and identical(result, layout.decode_numbers(record[..layout.numbers_size(@shape)]))
+    }
+  }
+
   (label, record) = @store.read_record(tile)
   if label.stamp is not :finished or label.numbers_checksum != @checksums.at(tile) {
     fail Damaged.changed

@@ -176,6 +176,16 @@ fn run_export(matrix: Path) -> u8 {
 }
 
 fn run_vectors(question: Question, matrix: Path, csv: Path?, options: Use) -> u8 {
+  claim never uses files except [files.read, io.File.lock]
+  claim never uses layout.decode_numbers except [store.FactorFile.read_tile]
+  claim if succeeds and result == 0 { answers.answer_all returned _ }
+
+  // No vector is judged unless the file is factored, and the allowance has room for a batch.
+  claim before answers.answer_all(_, file, _, batch_size, _) {
+    last progress.Progress.outcome returned :factored
+      and budget.holds_vectors(file.shape, batch_size, options.memory.bytes)
+  }
+
   opened = store.open_to_read(matrix)
   batch_size = budget.vectors_for(opened.shape, options.memory.bytes)
     else return refuse_allowance(budget.memory_for_vectors(opened.shape, 1))

@@ -36,11 +36,21 @@ fn Strip.store(self, edit vectors: [Vector], tile_row: Index) {
 // Replaces each vector with the factor times it. This goes upward, since a row only needs the
 // numbers at and above it.
 pub fn multiply(file: FactorFile, edit vectors: [Vector]) {
+  claim if succeeds { file.was_read() }
+
   side = file.shape.side
   var target = Strip(vectors.size, side), source = Strip(vectors.size, side)
   for row in reverse 0..file.shape.tiles_per_side() {
+    invariant every seen: Tile {
+      if file.shape.has(seen) and seen.row >= row { file.was_tile_read(seen) }
+    }
+
     target.numbers.fill(0.0)
     for column in 0..row + 1 {
+      invariant every seen: Tile {
+        if seen.row == row and seen.column < column { file.was_tile_read(seen) }
+      }
+
       source.load(vectors, column)
       tile = file.read_tile(Tile { row, column })
       kernels.subtract_product(edit target.numbers, source.numbers, tile, side)
@@ -54,6 +64,8 @@ pub fn multiply(file: FactorFile, edit vectors: [Vector]) {
 // Replaces each vector b with the x for which the table times x is b. The table is the factor times
 // its mirror image, so this undoes one and then the other.
 pub fn solve(file: FactorFile, edit vectors: [Vector]) {
+  claim if succeeds { file.was_read() }
+
   substitute(file, edit vectors, is_upward: false)
   substitute(file, edit vectors, is_upward: true)
 }
@@ -61,14 +73,24 @@ pub fn solve(file: FactorFile, edit vectors: [Vector]) {
 // Going down undoes the factor, and going up undoes its mirror image. With its rows and columns in
 // reverse order, that is lower triangular too, so the same kernels do both.
 fn substitute(file: FactorFile, edit vectors: [Vector], is_upward: Bool) {
+  claim if succeeds and not is_upward { file.was_read() }
+
   (side, last) = (file.shape.side, file.shape.tiles_per_side() - 1)
   var target = Strip(vectors.size, side), source = Strip(vectors.size, side)
   for step in 0..last + 1 {
+    invariant every seen: Tile {
+      if not is_upward and seen.row < step { file.was_tile_read(seen) }
+    }
+
     row = if is_upward { last - step } else { step }
     target.load(vectors, row)
     if is_upward { target.numbers.reverse() }
 
     for earlier in 0..step {
+      invariant every seen: Tile {
+        if not is_upward and seen.row == step and seen.column < earlier { file.was_tile_read(seen) }
+      }
+
       column = if is_upward { last - earlier } else { earlier }
       source.load(vectors, column)
       if is_upward { source.numbers.reverse() }
