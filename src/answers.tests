@@ -64,6 +64,28 @@ test "input that's empty or can't be read is refused" with scenarios {
   })
 }
 
+test "a CSV that fails partway gives 3, after answers for its whole vectors" with scenarios {
+  with_tool(() => {
+    make_factor("m", small_table)
+
+    // The first chunk, of 4 KB, ends inside a vector that would pass for "2,28,2".
+    csv = "\n\n" + "2,28,20\n".repeat(600)
+    results = List.filled_by(30, operation => {
+      write_file("v.csv", csv)
+      (result, _) = sim.pause_at_file_operation(
+        operation + 1,
+        1m,
+        () => run_command("solve m v.csv"),
+        _ => write_file("v.csv", ""),
+      )
+      result
+    })
+
+    expect results.any(result => result.exit_code == 3 and result.stdout == "1,2,3\n".repeat(511))
+    expect results.all(result => result.stdout.lines().all(line => line == "1,2,3"))
+  })
+}
+
 test "a file with no factor is refused as export refuses it, whatever the vectors" with scenarios {
   (path, exit_code): (Str, Int) = each(("unfinished", 2), ("impossible", 1), ("absent", 3))
   with_tool(() => {
