@@ -2,7 +2,8 @@
 
 Overwrites a huge symmetric matrix on disk with its Cholesky factor, tile by tile, in a small memory
 allowance. If a run is killed or the power fails, run it again: it goes on from the tiles it had
-saved, and ends with the same bytes as a run that was never interrupted.
+saved, and ends with the same bytes as a run that was never interrupted. It can then multiply and
+solve with the factor where it lies.
 
 Build it with `stet build -o tmp/cholesky`, and put that on your PATH.
 
@@ -16,6 +17,11 @@ Build it with `stet build -o tmp/cholesky`, and put that on your PATH.
     2,0,0
     1,3,0
     -1,1,2
+    $ printf '1,1,1\n0.5,-1,2\n' | cholesky multiply table.chol -
+    2,4,2
+    1,-2.5,2.5
+    $ printf '2,28,20\n' | cholesky solve table.chol - --memory 1M
+    1,2,3
     $ printf '1,0.9,0.9\n0.9,1,-0.9\n0.9,-0.9,1\n' | cholesky import - bad.chol
     imported 3 by 3, in tiles of 3 by 3
     $ cholesky factor bad.chol
@@ -27,10 +33,19 @@ Build it with `stet build -o tmp/cholesky`, and put that on your PATH.
 | `factor MATRIX` | Factors the file in place, or resumes. **The original matrix is gone afterward,** even if it has no factor. `--memory SIZE` sets the allowance (64M), which may differ from run to run. `--trace` prints each operation, and each tile that's read, saved or dropped. |
 | `status MATRIX` | Says whether it's factored, impossible or unfinished. It reads a factored or impossible file through, to check it for damage. |
 | `export MATRIX` | Prints the lower triangular factor as CSV. |
+| `multiply MATRIX CSV` | Prints the factor times each vector. Each line of the CSV, or of standard input for `-`, is one vector, and gets one line in answer. `--memory SIZE` sets the allowance (64M), for the vectors as well as the tiles. |
+| `solve MATRIX CSV` | Prints, for each vector b, the x for which the table that was factored, times x, gives b. Its input and `--memory` are those of `multiply`. |
 
-The exit code is 0 for success, 1 if the matrix has no factor, 2 for a bad option or table or an
-export that's too early, 3 if a file is missing, busy or can't be read or written, and 4 if it's
-damaged. It's 101 if a message or a trace can't be printed, or the program finds a fault of its own.
+The exit code is 0 for success, 1 if the matrix has no factor, 2 for a bad option, table or
+vector, or a factor that's used before it's finished, 3 if a file is missing, busy or can't be read
+or written, and 4 if it's damaged. It's 101 if a message or a trace can't be printed, or the program
+finds a fault of its own.
+
+A vector's answer has the same digits whatever the tile size, the allowance, the cores and the other
+vectors. As many vectors as fit in the allowance share a reading of the file (two for `solve`), so
+answers may wait for more input. A vector is bad if it has the wrong width, if a cell isn't a finite
+number, or if its answer, or a sum on the way to it, overflows. The run then names it and stops,
+having printed every answer before it.
 
 A row is impossible when its pivot, as computed, isn't above zero. There's no tolerance, so a
 singular table, such as one that lists a variable twice, may get either answer.
@@ -42,12 +57,16 @@ landed on a run. So is one that a run finds changed under it. Each tile carries 
 table, so two tables pass for one about once in 2^64 pairs (18 billion billion). A tile that's only
 partly another's passes its 32-bit checksum about once in four billion times.
 
-Files from before tiles had that hash, which begin with `CHOLESK1`, still resume and export. A
-mixture of two of those can't be detected, so import their tables again if you still have them.
+Files from before tiles had that hash, which begin with `CHOLESK1`, still work with every
+command. A mixture of two of those can't be detected, so import their tables again if you still have
+them. `multiply` and `solve` do notice one that comes about while they run.
 
 On four cores, a table of 20,000 rows (a file of 1.7 GB, which the system had room to cache) took
 about 70 seconds to factor with the default 64M. Small tiles are slower: those of 32 rows take
 about three times as long, and those of 16 about ten times.
+
+With 10,000 rows and the defaults, 618 vectors fit at once. On a machine that took 21 seconds to
+factor such a table, 1,000 vectors took 7 to multiply and 13 to solve, in 58 MB.
 
 ## How it works
 The file holds the tiles on and below the diagonal, each with a checksum, its table's id and a stamp
@@ -56,6 +75,9 @@ the ready operation that needs the fewest reads (src/schedule.stet and src/ranki
 tiles in memory (src/cache.stet). It writes tiles back in batches, after copying their old contents
 to an undo log at the end of the file (src/undo_log.stet). That log takes at most 64 tiles, and at
 most an eighth of them, or else one.
+
+`multiply` and `solve` read a batch of vectors (src/csv_vectors.stet), change them in place as the
+tiles go by (src/sweeps.stet), and only then print them (src/answers.stet).
 
 ## What's proved
 **Order of the work**
@@ -103,6 +125,15 @@ most an eighth of them, or else one.
   back.
 - A tile only comes into memory with the stamp that the run expects.
 
+**Multiplying and solving**
+- They only read and lock files, and judge no vector unless every tile's stamp says it's finished.
+- A tile's numbers only come from bytes that were just found intact, finished and this table's, with
+  the checksum that was noted for that tile at the start.
+- A batch's answers are printed only after it has read every tile so, and found the header the same.
+  Each number in them is finite.
+- A batch of vectors, a tile and an estimate of the buffers and bookkeeping fit in `--memory`. An
+  allowance is too small only if that estimate for one vector doesn't fit.
+
 ### Where the proofs stop
 - Each proof is about one run, or one step of a recovery. That together they give the same bytes
   after any series of crashes is only tested. So is that a real crash leaves a file which meets the
@@ -120,6 +151,11 @@ most an eighth of them, or else one.
 ## What's only tested
 - The arithmetic. The factor equals a plain textbook version's bit for bit, for each tile size and
   allowance tried, and times its mirror image gives the matrix.
+- The answers of `multiply` and `solve`. They equal a textbook version's digit for digit, for each
+  tile size, allowance, number of cores and batch tried, and agree with formulas to within rounding.
+- Reading vectors and numbers of any length, naming the first bad vector, and printing whole lines
+  in order, also when the file is harmed during the run.
+- How often those two commands read the file. Their speed was measured by hand.
 - Finding the first impossible row, also in singular tables and ones that overflow.
 - Recovery as a whole. The bytes are the same after simulated kills, power cuts, torn or garbled
   writes, full disks and failed syncs, also during a recovery, and after real kills of the built
