@@ -75,6 +75,6 @@
 - The first vector with a wrong width, a cell that isn't a finite number or an answer that overflows
   ends the run with 2, after every answer before it. Its first fault from the left is the one named.
   Vectors count from 1, without blank lines. Input that has none is refused with 2.
-- If the CSV can't be read to its end, the whole vectors before that are answered, and the code is 3.
+- If the CSV can't be read to its end, its whole vectors so far are answered, and the code is 3.
 - The factor is always read through after the input has ended or gone bad. So damage that's there by
   then gives 4, even with a bad vector or none. What was printed before is whole lines, and right.
