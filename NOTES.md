@@ -1,12 +1,12 @@
 # Notes
 
 ## Open questions
-1. Is a vector bad if a sum on the way to its answer overflows, though the exact answer would just
-   fit? For now it is, as a pivot is judged as computed. It takes numbers near 1e308.
+1. Should `factor` without `--ridge` go on with a file that was begun with an amount? For now it
+   does, with that amount, so that a run can be resumed by someone who doesn't know it.
 
 ## Rules that must always hold
-1. The factor times its mirror image is my matrix, to within rounding. If there's no factor, I'm
-   told the first row where it became impossible.
+1. The factor times its mirror image is my matrix, plus any `--ridge` amount on its diagonal, to
+   within rounding. If there's no factor, I'm told the first row where it became impossible.
 2. Each tile gets every update that it needs exactly once, in a fixed order.
 3. However often a run is interrupted, the file ends with the same bytes as if it never had been.
 4. A tile is never overwritten until its old contents are safely on the disk.
@@ -23,12 +23,23 @@
 11. No answer is ever printed that used a damaged or unfinished tile, or another table's. But two
     files in the first format that were mixed before the command began can't be told apart (rule 8).
 12. `multiply` and `solve` stay within my memory allowance, however many vectors I give them.
+13. A file that's never given `--ridge` is factored to the same bytes as before there was one.
+14. No answer comes from work that was done with two amounts, or with another than the one I gave.
 
 ## Other rules
 - Rows, columns and tiles count from 1 in everything that's printed.
 - Tables come as CSV, through `import`. It can come through a pipe, so it needn't be on the disk.
 - A CSV needs no final newline.
 - There's no tolerance: a row is impossible when its pivot, as computed, isn't above zero.
+- `--ridge` takes a finite amount that's zero or more, spelled and rounded as a cell is, so `-0` is
+  0. Anything else is refused with 2, before the file is opened. 0 gives the same bytes as none.
+- The amount is added to each cell on the diagonal once, with one rounding, before any update. So
+  the digits are those of a table that was imported with the sums. A row whose sum overflows is
+  impossible.
+- A file has its amount, even 0, from when its first work is saved, that is, once `status` counts
+  an operation as done. Until then it takes any, and remembers none.
+- From then on, `factor` refuses any other amount with 2, names the file's own and changes nothing,
+  whether the file is unfinished, factored or impossible. That comes before the allowance is judged.
 - A run goes on with the work that doesn't depend on an impossible row, so that the file's bytes are
   the same with and without interruptions. That can take as long as a run that succeeds.
 - Any symmetric matrix is accepted. Its diagonal needn't be 1, so covariances work too.
@@ -54,13 +65,15 @@
   tile is damaged. "Unfinished" goes by the labels alone, so it doesn't vouch for the numbers.
   `status` exits with 0 for any of its three answers.
 - Two files hold the same table if they have the same tile size and the same bits on and below the
-  diagonal. A mixture of two such files works, at whatever stages they were.
+  diagonal. A mixture of two such files works, at whatever stages they were, unless it holds work
+  that was done with two amounts. Then it's damaged, in the first format too.
 - Another table's tile in the undo log makes a file damaged too, even after a whole copy in place.
   A file that's found mixed when it's opened is left as it is.
 - A run notices a change to its file when it next reads a changed part, and reads the header again
   before it answers. A write that it had already begun can still spoil the new copy, which is then
   damaged. If the file is replaced by a rename, the run goes on with the one that it opened.
 - A file in the first format stays in it. Versions that wrote that format refuse newer files.
+- Versions from before `--ridge` call a file damaged if it has an amount above 0.
 - `export` checks tiles as it goes. It stops partway, with code 4, at one that's damaged, or if
   another program changes a line of a tile before it's printed.
 - A damaged tile can't be repaired. The table has to be imported again.
@@ -75,6 +88,7 @@
 - The first vector with a wrong width, a cell that isn't a finite number or an answer that overflows
   ends the run with 2, after every answer before it. Its first fault from the left is the one named.
   Vectors count from 1, without blank lines. Input that has none is refused with 2.
+- An answer overflows if any sum on the way to it does, even if the exact answer would fit.
 - If the CSV can't be read to its end, its whole vectors so far are answered, and the code is 3.
 - The factor is always read through after the input has ended or gone bad. So damage that's there by
   then gives 4, even with a bad vector or none. What was printed before is whole lines, and right.
