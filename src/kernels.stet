@@ -139,9 +139,10 @@ pub simd fn factor(edit tile: [F64], side: Length, rows: Size) -> Size? {
       tile[start + column] = rest / tile[above + column]
     }
 
-    // An overflow anywhere in this row leaves a pivot that's NaN or minus infinity.
+    // An overflow anywhere in this row leaves a pivot that's NaN or minus infinity. One in adding
+    // the ridge leaves plus infinity.
     pivot = minus_products(tile[start + row], tile[start..][..row], tile[start..][..row])
-    if pivot.is_nan() or pivot <= 0.0 { return row }
+    if not pivot.is_finite() or pivot <= 0.0 { return row }
     tile[start + row] = pivot.sqrt()
     tile[start + row + 1..start + side].fill(0.0)
   }

@@ -38,6 +38,7 @@ test "a pivot that's zero, negative or lost to overflow makes its row impossible
     [1.0, 0.0, 2.0, 1.0],
     [1e-300, 0.0, 1e300, 1.0],
     [1.0, 0.0, F64.nan(), 1.0],
+    [1.0, 0.0, 0.5, F64.infinity()],
   )
   expect factor(edit tile, 2, 2) == 1
 }
