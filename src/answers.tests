@@ -172,11 +172,12 @@ fn bytes_of(path: Str) -> List<u8> { read_file_bytes(path) else panic("the file 
 // Returns a file as the first format would have it.
 fn without_ids(bytes: [u8]) -> List<u8> {
   header = layout.decode_header(bytes[..layout.page_size]) else panic("the file was imported")
-  var older = layout.encode_header(layout.Header { ..header, table_id: layout.no_table_id })
+  first_format = layout.Header { ..header, table_id: layout.no_table_id }
+  var older = layout.encode_header(first_format)
   for record in bytes[layout.page_size..].chunks(layout.record_size(header.shape)) {
     label = layout.check_record(header, record) else panic("the file is intact")
     older.extend(record[..record.size - layout.label_size])
-    older.extend(layout.encode_label(layout.no_table_id, label))
+    older.extend(layout.encode_label(first_format, label))
   }
 
   older

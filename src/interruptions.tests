@@ -110,7 +110,7 @@ test "one interruption after another, even in a recovery, gives the same bytes" 
 }
 
 // A place in a page: its first number, the next, its padding, and each field of its label.
-const places = [0, 15, 2000, 4064, 4072, 4076, 4080, 4084, 4088, 4092]
+const places = [0, 15, 2000, 4056, 4064, 4072, 4076, 4080, 4084, 4088, 4092]
 type Place = Int where 0 <= it < places.size
 
 test "damage to a file that's in any state never gives a wrong factor" (

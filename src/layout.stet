@@ -5,9 +5,12 @@
 //   undo log only while tiles are being overwritten: copies of their old records
 //   mark     only while those are being put back: one more byte, which makes the file's size odd
 //
-// A label holds the table's id, the tile's place, its stamp, a checksum of its numbers and one of
-// itself. So a record means the same in the undo log as in its own place, and can't pass for one of
-// another table's.
+// A label holds the ridge, the table's id, the tile's place, its stamp, a checksum of its numbers
+// and one of itself. So a record means the same in the undo log as in its own place, and can't pass
+// for one of another table's, or for work that was done with another ridge.
+//
+// An untouched tile suits any ridge, and has zeros in its place. A label's checksum leaves out a
+// ridge of zero, since those bytes were padding before there were ridges.
 //
 // A file in the first format begins with "CHOLESK1", and stays in that format. It has zeros in
 // place of each id, which its labels' checksums leave out.
@@ -16,18 +19,27 @@ must only panic explicitly
 import crc
 import ./blocks { Block }
 import ./progress { Stamp }
+import ./ridge { Ridge, no_ridge }
 import ./tiles { Index, Length, Shape, Tile, max_rows }
 
 // No two records share a page, so a write that a power cut tears can't hurt another tile.
 pub const page_size = 4096
-pub const label_size = 32
+pub const label_size = 40
 pub const number_size = 8
 
 // A hash of the shape and of the numbers that were imported.
 pub type TableId = u64
 pub const no_table_id: TableId = 0  // The file is in the first format.
 
-pub data Header { shape: Shape, table_id: TableId }
+// What a file's records have in common. The ridge isn't in the header's page, which is never
+// rewritten. It's in the labels, so it's saved and undone along with the work that used it.
+pub data Header { shape: Shape, table_id: TableId, ridge: Ridge = no_ridge }
+
+pub fn Header.as_imported(self) -> Header { Header { ..self, ridge: no_ridge } }
+
+fn Header.ridge_at(self, stamp: Stamp) -> Ridge {
+  if stamp.is_untouched() { no_ridge } else { @ridge }
+}
 
 pub fn signature(table_id: TableId) -> Str {
   if table_id == no_table_id { "CHOLESK1" } else { "CHOLESK2" }
@@ -115,10 +127,11 @@ pub data Label { tile: Tile, stamp: Stamp, numbers_checksum: u32 }
 fn label_checksum(table_id: TableId, bytes: [u8]) -> u32 {
   require bytes.size == label_size
 
-  if table_id == no_table_id { checksum(bytes[8..28]) } else { checksum(bytes[..28]) }
+  if bytes.load_le64(0) != no_ridge.bits { return checksum(bytes[..36]) }
+  if table_id == no_table_id { checksum(bytes[16..36]) } else { checksum(bytes[8..36]) }
 }
 
-pub fn encode_label(table_id: TableId, label: Label) -> [u8; label_size] {
+pub fn encode_label(header: Header, label: Label) -> [u8; label_size] {
   (kind, detail): (u32, Index) = match label.stamp {
     :updated(count) => (0, count)
     :finished => (1, 0)
@@ -126,22 +139,42 @@ pub fn encode_label(table_id: TableId, label: Label) -> [u8; label_size] {
   }
 
   var bytes = [u8(0); label_size]
-  bytes.store_le64(0, table_id)
-  bytes.store_le32(8, u32(label.tile.row))
-  bytes.store_le32(12, u32(label.tile.column))
-  bytes.store_le32(16, kind)
-  bytes.store_le32(20, u32(detail))
-  bytes.store_le32(24, label.numbers_checksum)
-  bytes.store_le32(28, label_checksum(table_id, bytes))
+  bytes.store_le64(0, header.ridge_at(label.stamp).bits)
+  bytes.store_le64(8, header.table_id)
+  bytes.store_le32(16, u32(label.tile.row))
+  bytes.store_le32(20, u32(label.tile.column))
+  bytes.store_le32(24, kind)
+  bytes.store_le32(28, u32(detail))
+  bytes.store_le32(32, label.numbers_checksum)
+  bytes.store_le32(36, label_checksum(header.table_id, bytes))
   bytes
 }
 
 // Returns the table that a label is from, or none if the label is damaged.
 pub fn table_of_label(bytes: [u8]) -> TableId? {
   if bytes.size != label_size { return none }
-  table_id = bytes.load_le64(0)
-  if bytes.load_le32(28) != label_checksum(table_id, bytes) { return none }
+  table_id = bytes.load_le64(8)
+  if bytes.load_le32(36) != label_checksum(table_id, bytes) { return none }
   table_id
+}
+
+fn stamp_of_label(bytes: [u8]) -> Stamp? {
+  require bytes.size == label_size
+
+  detail = try Index.of(bytes.load_le32(28))
+  match bytes.load_le32(24) {
+    0 => Stamp.updated(detail)
+    1 => Stamp.finished
+    2 => Stamp.stuck(detail)
+    else => none
+  }
+}
+
+// Returns the ridge that a tile was worked on with, or none if it's untouched or its label is
+// damaged.
+pub fn ridge_of_label(bytes: [u8]) -> Ridge? {
+  if table_of_label(bytes) is none or (try stamp_of_label(bytes)).is_untouched() { return none }
+  Ridge.from_bits(bytes.load_le64(0))
 }
 
 // Returns none if the label is damaged, or can't belong to the file that has this header.
@@ -150,22 +183,16 @@ pub fn decode_label(header: Header, bytes: [u8]) -> Label? {
     header.shape.has(label.tile) and label.stamp.suits(label.tile)
   }
 
-  claim if result is not none { bytes.le64(0) == header.table_id }
+  claim if result is not none { bytes.le64(8) == header.table_id }
 
   if table_of_label(bytes) != header.table_id { return none }
-  (row, column) = (try Index.of(bytes.load_le32(8)), try Index.of(bytes.load_le32(12)))
+  (row, column) = (try Index.of(bytes.load_le32(16)), try Index.of(bytes.load_le32(20)))
   if column > row { return none }
   tile = Tile { row, column }
-  detail = try Index.of(bytes.load_le32(20))
-  stamp: Stamp = match bytes.load_le32(16) {
-    0 => :updated(detail)
-    1 => :finished
-    2 => :stuck(detail)
-    else => return none
-  }
-
+  stamp = try stamp_of_label(bytes)
+  if bytes.load_le64(0) != header.ridge_at(stamp).bits { return none }
   if not header.shape.has(tile) or not stamp.suits(tile) { return none }
-  Label { tile, stamp, numbers_checksum: bytes.load_le32(24) }
+  Label { tile, stamp, numbers_checksum: bytes.load_le32(32) }
 }
 
 pub fn encode_numbers(numbers: [F64], edit bytes: [u8]) {
@@ -193,7 +220,7 @@ pub fn encode_record(header: Header, block: Block) -> List<u8> {
   encode_numbers(block.numbers, edit record[..numbers_size(shape)])
   numbers_checksum = checksum(record[..numbers_size(shape)])
   label = Label { tile: block.tile, stamp: block.stamp, numbers_checksum }
-  record[record_size(shape) - label_size..].copy_from(encode_label(header.table_id, label))
+  record[record_size(shape) - label_size..].copy_from(encode_label(header, label))
   record
 }
 
@@ -221,9 +248,9 @@ pub spec fn is_record_of(header: Header, record: [u8], block: Block) -> Bool {
 
 // A label that's written for one table is recognized as that table's, and no other accepts it.
 pub proof fn tables_are_apart(writer: Header, reader: Header, label: Label) {
-  claim table_of_label(encode_label(writer.table_id, label)) == writer.table_id
+  claim table_of_label(encode_label(writer, label)) == writer.table_id
   claim if reader.table_id != writer.table_id {
-    decode_label(reader, encode_label(writer.table_id, label)) is none
+    decode_label(reader, encode_label(writer, label)) is none
   }
 }
 
@@ -237,10 +264,10 @@ pub proof fn records_are_apart(shape: Shape, first: Tile, second: Tile) {
 }
 
 pub proof fn header_reads_back(header: Header) {
-  claim decode_header(encode_header(header)) == header
+  claim decode_header(encode_header(header)) == header.as_imported()
 }
 
 pub proof fn label_reads_back(header: Header, label: Label) {
   require header.shape.has(label.tile), label.stamp.suits(label.tile)
-  claim decode_label(header, encode_label(header.table_id, label)) == label
+  claim decode_label(header, encode_label(header, label)) == label
 }

@@ -3,6 +3,7 @@ import codec
 const shape = Shape { rows: 5, side: 2 }
 const header = Header { shape, table_id: 0x1122_3344_5566_7788 }
 const first_format = Header { shape, table_id: no_table_id }
+const quarter = Ridge { bits: F64(0.25).bits() }
 
 fn sample() -> Block {
   Block(Tile { row: 2, column: 1 }, :updated(1), [1.5, -2.0, 0.0, 1e-310])
@@ -30,8 +31,26 @@ test "files that people already have keep their meaning" {
   expect checksum("123456789") == 0xe306_9283
 }
 
+test "a tile that's been worked on carries its ridge, and suits no other" {
+  plain = each(header, first_format)
+  ridged = Header { ..plain, ridge: quarter }
+  record = encode_record(ridged, sample())
+  expect codec.hex(record[4096 - 40..][..8]) == "000000000000d03f"
+  expect ridge_of_label(record[4096 - 40..]) == quarter
+  expect check_record(ridged, record) is not none
+  expect check_record(plain, record) is none
+  expect check_record(ridged, encode_record(plain, sample())) is none
+}
+
+test "an untouched tile is the same for every ridge" {
+  block = Block(sample().tile, :updated(0), sample().numbers)
+  record = encode_record(header, block)
+  expect encode_record(Header { ..header, ridge: quarter }, block) == record
+  expect ridge_of_label(record[4096 - 40..]) is none
+}
+
 test "a changed bit in a record's numbers or label is noticed" {
-  own = each(header, first_format)
+  own = Header { ..each(header, first_format), ridge: each(no_ridge, quarter) }
   intact = encode_record(own, sample())
   for at in 0..intact.size {
     if numbers_size(shape) <= at < intact.size - label_size { continue }
@@ -54,11 +73,11 @@ test "a label that no run could write is refused" {
     (Tile { row: 2, column: 1 }, Stamp.stuck(4)),
   )
   label = Label { tile, stamp, numbers_checksum: 0 }
-  expect decode_label(header, encode_label(header.table_id, label)) is none
+  expect decode_label(header, encode_label(header, label)) is none
 }
 
-// No square leaves between 24 and 32 bytes of a page, and squares repeat every 512 sides.
-test "the id makes no record larger than it was in the first format" {
+// No square leaves between 24 and 40 bytes of a page, and squares repeat every 512 sides.
+test "the id and the ridge make no record larger than it was in the first format" {
   side = each(1..=512)
   expect record_size(Shape { rows: side, side }) == (8 * side * side + 24).round_up(4096)
 }

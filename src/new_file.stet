@@ -65,10 +65,7 @@ fn write_labels(file: io.File, header: Header, checksums: [List<u32>]) {
     for column, numbers_checksum in row_checksums {
       tile = Tile { row, column }
       label = Label { tile, stamp: :updated(0), numbers_checksum }
-      file.write_at(
-        layout.label_offset(header.shape, tile),
-        layout.encode_label(header.table_id, label),
-      )
+      file.write_at(layout.label_offset(header.shape, tile), layout.encode_label(header, label))
     }
   }
 }

@@ -9,6 +9,9 @@ pub type Stamp =
   | finished               // It's a piece of the factor, and never changes again.
   | stuck(row: Index)      // It's on the diagonal, and this row of the matrix can't be factored.
 
+// Whether the tile is still as it was imported.
+pub fn Stamp.is_untouched(self) -> Bool { self == :updated(0) }
+
 // The update of `target` from column `step`, or its last operation if that's its own column.
 pub data Operation { target: Tile, step: Index } where step <= target.column
 

@@ -6,10 +6,11 @@ import ./blocks { Block }
 import ./layout { Header, Label }
 import ./pieces { Piece }
 import ./progress { Outcome, Progress, Stamp }
+import ./ridge { Ridge, no_ridge }
 import ./saved
 import ./tiles { Shape, Tile, Triangle }
 
-pub type Damaged = bad_header | cut_short | bad_tile(Tile) | mixed | changed
+pub type Damaged = bad_header | cut_short | bad_tile(Tile) | mixed | two_ridges | changed
 
 pub Damaged is Shown {
   fn text(self) -> LogLine {
@@ -18,6 +19,7 @@ pub Damaged is Shown {
       :cut_short => "the file has been cut short, so it's damaged"
       :bad_tile(tile) => "tile {tile} is damaged"
       :mixed => "the file is damaged: it holds parts of more than one table"
+      :two_ridges => "the file is damaged: its parts were factored with different --ridge amounts"
       :changed => "the file is damaged: another program changed it during this run"
     }
   }
@@ -68,17 +70,23 @@ fn Store.of(take file: io.File) -> Store {
   header = layout.decode_header(bytes) else fail Damaged.bad_header
   if file.size() < layout.undo_offset(header.shape) { fail Damaged.cut_short }
   store = Store { file, header, shape: header.shape }
-  store.check_one_table()
-  store
+  ridge = store.check_labels()
+  store.with_ridge(ridge)
 }
 
-// Looks for another table's label, among the tiles and in the undo log. A recovery would take that
-// for a torn one, and so hide the mixture. A label that's really torn is left to whatever reads it.
-fn Store.check_one_table(self) {
+fn Store.with_ridge(take self, ridge: Ridge) -> Store {
+  Store { ..self, header: Header { ..@header, ridge } }
+}
+
+// Returns the ridge on the labels, among the tiles and in the undo log, and fails if one has
+// another ridge or is another table's. A recovery would take that for a torn one, and so hide the
+// mixture. A label that's really torn is left to whatever reads it.
+fn Store.check_labels(self) -> Ridge {
   claim every contents: List<u8> {
     if succeeds and io.holds(@file.name, contents) { saved.is_one_table(@header, contents) }
   }
 
+  var found: Ridge? = none
   for position in 0..@shape.tile_count() + @undo_slots() {
     invariant every seen in 0..position, contents: List<u8> {
       if io.holds(@file.name, contents) { not saved.is_foreign(@header, contents, seen) }
@@ -87,7 +95,13 @@ fn Store.check_one_table(self) {
     end = layout.page_size + (position + 1) * layout.record_size(@shape)
     label = @bytes_at(end - layout.label_size, layout.label_size)
     if layout.table_of_label(label) is some(id) and id != @header.table_id { fail Damaged.mixed }
+    if layout.ridge_of_label(label) is some(ridge) {
+      if found is some(earlier) and earlier != ridge { fail Damaged.two_ridges }
+      found = ridge
+    }
   }
+
+  found else no_ridge
 }
 
 // A copy over the file begins with the header, which no run ever writes.
@@ -96,10 +110,11 @@ fn Store.check_header(self) {
     last io.File.read_exact(_, at, _) returned found
       and at == 0
       and found is some(bytes)
-      and layout.decode_header(bytes) == @header
+      and layout.decode_header(bytes) == @header.as_imported()
   }
 
-  if layout.decode_header(@bytes_at(0, layout.page_size)) != @header { fail Damaged.changed }
+  page = @bytes_at(0, layout.page_size)
+  if layout.decode_header(page) != @header.as_imported() { fail Damaged.changed }
 }
 
 fn Store.bytes_at(self, offset: Int, size: Size) -> List<u8> {

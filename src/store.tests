@@ -70,6 +70,31 @@ test "overwriting changes the tiles and their stamps, and leaves no undo log" {
   expect Fs.files["m"].size == 4 * 4096
 }
 
+const quarter = Ridge { bits: F64(0.25).bits() }
+
+// Writes a finished tile as the record that has this many before it, in place or in the undo log.
+fn plant(position: Size, tile: Tile, ridge: Ridge) {
+  header = Header { ..open_to_read("m").header, ridge }
+  record = layout.encode_record(header, Block(tile, :finished, [1.0; 4]))
+  io.open_to_write("m").write_at((1 + position) * 4096, record)
+}
+
+test "a file's ridge is the one on the tiles that have been worked on" {
+  create_sample()
+  expect open_to_read("m").header.ridge == no_ridge
+  plant(each(1, 3), below, quarter)
+  store = open_to_read("m")
+  expect store.header.ridge == quarter and store.progress().outcome() == :unfinished(1, 4)
+}
+
+test "a file with work from two ridges is refused, even if one is only in the undo log" {
+  create_sample()
+  (first, second) = each((quarter, no_ridge), (no_ridge, quarter), (quarter, Ridge { bits: 1 }))
+  plant(1, below, first)
+  plant(each(2, 3), last, second)
+  expect open_to_edit("m") fails Damaged.two_ridges
+}
+
 test "wherever the power fails, a batch is all there or not there at all" {
   create_sample()
   before = copy Fs.files["m"]

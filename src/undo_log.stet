@@ -158,7 +158,7 @@ fn Store.roll_back(self) {
 
   // Each is this table's, and the file was still this table's after the copy had been read.
   claim before io.File.write_at(_, _, record) {
-    record.le64(record.size - layout.label_size) == @header.table_id
+    record.le64(record.size - layout.label_size + 8) == @header.table_id
       and after Store.read_undo_slot(_, _) returned _ { Store.check_header returned _ }
   }
 
