@@ -5,6 +5,7 @@
 import ./history { History }
 import ./kernels
 import ./progress { Operation, Stamp }
+import ./ridge { Ridge }
 import ./tiles { Shape, Tile }
 
 pub type Block {
@@ -24,19 +25,29 @@ fn Block.is_factor_at(self, row: Int, column: Int) -> Bool {
   @tile.row == row and @tile.column == column and @stamp is :finished
 }
 
+// The ridge is part of a diagonal tile's first operation, so it's added just once, and to the
+// numbers that were imported.
+fn Block.add_ridge_if_due(edit self, shape: Shape, ridge: Ridge) {
+  if @tile.is_diagonal() and @stamp.is_untouched() {
+    ridge.add_to(edit @numbers, shape.side, shape.rows_in(@tile))
+  }
+}
+
 // Applies the update from the column that `left` and `right` are in.
-pub fn Block.update(edit self, left: Block, right: Block, shape: Shape) {
+pub fn Block.update(edit self, left: Block, right: Block, shape: Shape, ridge: Ridge) {
   require @stamp == :updated(left.tile.column), left.tile.column < @tile.column
   require left.is_factor_at(@tile.row, left.tile.column)
   require right.is_factor_at(@tile.column, left.tile.column)
 
   claim @tile == old @tile and @stamp is :updated(count) and count == left.tile.column + 1
   claim every run: History {
-    if run.obeys(shape, Operation { target: @tile, step: left.tile.column }) and shape.has(@tile) {
+    if run.obeys(shape, ridge, Operation { target: @tile, step: left.tile.column })
+        and shape.has(@tile) {
       if run.has(old self) and run.has(left) and run.has(right) { run.has(self) }
     }
   }
 
+  @add_ridge_if_due(shape, ridge)
   kernels.subtract_product(edit @numbers, left.numbers, right.numbers, shape.side)
   @stamp = :updated(left.tile.column + 1)
 }
@@ -47,8 +58,9 @@ pub fn Block.solve(edit self, diagonal: Block, shape: Shape) {
   require diagonal.is_factor_at(@tile.column, @tile.column)
 
   claim @tile == old @tile and @stamp is :finished
-  claim every run: History {
-    if run.obeys(shape, Operation { target: @tile, step: @tile.column }) and shape.has(@tile) {
+  claim every run: History, ridge: Ridge {
+    if run.obeys(shape, ridge, Operation { target: @tile, step: @tile.column })
+        and shape.has(@tile) {
       if run.has(old self) and run.has(diagonal) { run.has(self) }
     }
   }
@@ -58,16 +70,17 @@ pub fn Block.solve(edit self, diagonal: Block, shape: Shape) {
 }
 
 // Finishes a tile that's on the diagonal, or finds the row where it's stuck.
-pub fn Block.factor(edit self, shape: Shape) {
+pub fn Block.factor(edit self, shape: Shape, ridge: Ridge) {
   require @stamp == :updated(@tile.column), @tile.is_diagonal()
 
   claim @tile == old @tile and @stamp is :finished | :stuck(_)
   claim every run: History {
-    if run.obeys(shape, Operation { target: @tile, step: @tile.column }) {
+    if run.obeys(shape, ridge, Operation { target: @tile, step: @tile.column }) {
       if run.has(old self) { run.has(self) }
     }
   }
 
+  @add_ridge_if_due(shape, ridge)
   bad_row = kernels.factor(edit @numbers, shape.side, shape.rows_in(@tile))
   @stamp = if bad_row is some(row) { :stuck(shape.first_row(@tile) + row) } else { :finished }
 }

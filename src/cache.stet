@@ -3,6 +3,7 @@ import sorted { SortedSet }
 import ./blocks { Block }
 import ./history { History }
 import ./progress { Operation, Stamp }
+import ./ridge { Ridge }
 import ./tiles { Shape, Tile }
 
 // An update needs three tiles at once.
@@ -21,6 +22,7 @@ Use is Ordered
 
 pub type Cache {
   pub readonly shape: Shape,
+  pub readonly ridge: Ridge,
   pub readonly capacity: Capacity,
   pub readonly entries: Map<Tile, Entry> = Map(),
   // These two save searching `entries`, which may have far more tiles than a row of the matrix.
@@ -31,7 +33,9 @@ pub type Cache {
   claim @entries.size <= @capacity
   claim every tile, entry in @entries { entry.block.tile == tile and @shape.has(tile) }
 
-pub fn Cache.new(shape: Shape, capacity: Capacity) -> Cache { Cache { shape, capacity } }
+pub fn Cache.new(shape: Shape, ridge: Ridge, capacity: Capacity) -> Cache {
+  Cache { shape, ridge, capacity }
+}
 
 pub spec fn Cache.follows(self, run: History) -> Bool {
   every _, entry in @entries { run.has(entry.block) }
@@ -106,7 +110,7 @@ pub fn Cache.run(edit self, operation: Operation) -> Stamp {
   }
 
   claim every run: History {
-    if run.is_undisturbed(@shape) and (old self).follows(run) { @follows(run) }
+    if run.is_undisturbed(@shape, @ridge) and (old self).follows(run) { @follows(run) }
   }
 
   target = @entries.swap_remove(operation.target) else panic("the target was read")
@@ -119,16 +123,16 @@ pub fn Cache.run(edit self, operation: Operation) -> Stamp {
   if not operation.is_last() {
     left = @entries.get(operation.left()) else panic("the sources were read")
     right = @entries.get(operation.right()) else panic("the sources were read")
-    block.update(left.block, right.block, @shape)
+    block.update(left.block, right.block, @shape, @ridge)
   } else if operation.target.is_diagonal() {
-    block.factor(@shape)
+    block.factor(@shape, @ridge)
   } else {
     diagonal = @entries.get(operation.right()) else panic("the sources were read")
     block.solve(diagonal.block, @shape)
   }
 
   prove every run: History {
-    if run.is_undisturbed(@shape) and (old self).follows(run) { run.has(block) }
+    if run.is_undisturbed(@shape, @ridge) and (old self).follows(run) { run.has(block) }
   }
 
   stamp = block.stamp
@@ -142,7 +146,7 @@ pub fn Cache.run(edit self, operation: Operation) -> Stamp {
 }
 
 fn Cache.mark_used(edit self, tile: Tile) {
-  claim @shape == old @shape
+  claim @shape == old @shape and @ridge == old @ridge
   claim every other: Tile {
     @entries.has(other) == (old @entries).has(other)
       and @unsaved_stamp(other) == (old self).unsaved_stamp(other)

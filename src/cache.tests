@@ -1,10 +1,12 @@
+import ./ridge { no_ridge }
+
 const top = Tile { row: 0, column: 0 }
 const below = Tile { row: 1, column: 0 }
 const last = Tile { row: 1, column: 1 }
 
 // Holds the first three tiles of a matrix whose numbers are all 4.
 fn full_cache() -> Cache {
-  var cache = Cache(Shape { rows: 3, side: 1 }, 3)
+  var cache = Cache(Shape { rows: 3, side: 1 }, no_ridge, 3)
   for tile in [top, below, last] { cache.add(Block(tile, :updated(0), [4.0])) }
   cache
 }

@@ -1,23 +1,25 @@
 // Factors a matrix file in place.
 //
-// A tile's numbers depend only on the original matrix and on its stamp. So tiles can be saved at
-// any time and in any order, and a run can start from whatever mix of stamps it finds.
+// A tile's numbers depend only on the original matrix, the ridge and its stamp. So tiles can be
+// saved at any time and in any order, and a run can start from whatever mix of stamps it finds.
 part write_back
 
 import ./blocks { Block }
 import ./budget
 import ./cache { Cache, Capacity }
 import ./history { History }
+import ./layout { Header }
 import ./progress { Operation, Outcome, Progress, Stamp }
 import ./schedule { Schedule, is_cheapest, tiles_to_read }
 import ./store { Damaged, Store }
-import ./tiles { Shape, Tile }
+import ./tiles { Tile }
 
 pub type Event = read_in(Tile) | ran(Operation) | saved(Tile) | dropped(Tile)
 
 // Whether `run` is an undisturbed run's history, and every tile that's been read agrees with it.
-spec fn reads_follow(run: History, shape: Shape) -> Bool {
-  run.is_undisturbed(shape) and every Store.read_block(_, _) returned block { run.has(block) }
+spec fn reads_follow(run: History, header: Header) -> Bool {
+  run.is_undisturbed(header.shape, header.ridge)
+    and every Store.read_block(_, _) returned block { run.has(block) }
 }
 
 // Whether the file had this stamp on the tile when the run began, or the run has saved it since.
@@ -56,7 +58,7 @@ pub fn factor(store: Store, capacity: Capacity, report: fn(Event)) -> Outcome {
   // same stamps, as long as that's what it reads.
   claim before Store.overwrite(_, blocks) {
     every run: History {
-      if reads_follow(run, store.shape) { run.has_all(blocks) }
+      if reads_follow(run, store.header) { run.has_all(blocks) }
     }
   }
 
@@ -73,15 +75,17 @@ pub fn factor(store: Store, capacity: Capacity, report: fn(Event)) -> Outcome {
   // A run that succeeds has left nothing that's ready.
   claim if succeeds { last Schedule.next_operation returned none }
 
-  var schedule = Schedule(store.progress(), capacity), cache = Cache(store.shape, capacity)
+  var schedule = Schedule(store.progress(), capacity)
+  var cache = Cache(store.shape, store.header.ridge, capacity)
 
   // This goes on past a stuck tile, since stopping there would leave a file that depends on the
   // order of the operations, and so on interruptions.
   while schedule.next_operation() is some(operation) {
-    invariant cache.shape == store.shape and schedule.knows(cache)
+    invariant cache.shape == store.shape and cache.ridge == store.header.ridge
+    invariant schedule.knows(cache)
     invariant accounts_for(schedule.progress, cache)
     invariant every run: History {
-      if reads_follow(run, store.shape) { cache.follows(run) }
+      if reads_follow(run, store.header) { cache.follows(run) }
     }
 
     fetch(store, edit cache, edit schedule, operation, report)
@@ -120,12 +124,12 @@ fn fetch(
   claim if succeeds and (old schedule).knows(old cache) { schedule.knows(cache) }
   claim if succeeds { loses_nothing(old cache, cache) }
   claim every run: History {
-    if (old cache).follows(run) and reads_follow(run, store.shape) { cache.follows(run) }
+    if (old cache).follows(run) and reads_follow(run, store.header) { cache.follows(run) }
   }
 
   claim before Store.overwrite(_, blocks) {
     every run: History {
-      if (old cache).follows(run) and reads_follow(run, store.shape) { run.has_all(blocks) }
+      if (old cache).follows(run) and reads_follow(run, store.header) { run.has_all(blocks) }
     }
   }
 
@@ -143,7 +147,7 @@ fn fetch(
     invariant if (old schedule).knows(old cache) { schedule.knows(cache) }
     invariant loses_nothing(old cache, cache)
     invariant every run: History {
-      if (old cache).follows(run) and reads_follow(run, store.shape) { cache.follows(run) }
+      if (old cache).follows(run) and reads_follow(run, store.header) { cache.follows(run) }
     }
 
     if cache.entries.has(tile) { continue }

@@ -1,5 +1,6 @@
 import system { FakeDisk }
 import ./new_file
+import ./ridge { Ridge }
 import ./textbook { Matrix }
 import ./tiles { Shape }
 
@@ -16,9 +17,9 @@ fn create(path: Path, matrix: Matrix, side: Side) {
   new_file.create(path, shape, row => copy matrix[row][..row + 1])
 }
 
-fn run(path: Path, room: Capacity) -> Run {
+fn run(path: Path, room: Capacity, ridge: Ridge? = none) -> Run {
   var events = List<Event>()
-  outcome = factor(store.open_to_edit(path), room, event => events.push(event))
+  outcome = factor(store.open_to_edit(path, ridge), room, event => events.push(event))
   Run { outcome, events }
 }
 
@@ -44,6 +45,23 @@ test "the factor is the textbook's, and times its mirror image gives the matrix"
   lower = stored_matrix("m")
   expect textbook.cholesky(matrix) == :factor(lower)
   expect textbook.is_near(textbook.times_mirror_image(lower, lower), matrix)
+}
+
+test "with a ridge, the factor times its mirror image gives the matrix plus that on its diagonal" (
+  rows: Rows,
+  side: Side,
+  room: Room,
+  seed: u64,
+) {
+  // With two observations, most of these have no factor of their own.
+  series = textbook.noise(rows, 2, seed)
+  matrix = textbook.times_mirror_image(series, series)
+  create("m", matrix, side)
+  expect run("m", room, Ridge.read("1e-8")).outcome == :factored
+
+  (lower, sums) = (stored_matrix("m"), textbook.plus_diagonal(matrix, 1e-8))
+  expect textbook.cholesky(sums) == :factor(lower)
+  expect textbook.is_near(textbook.times_mirror_image(lower, lower), sums)
 }
 
 test "the first impossible row is found, and the file is the same for any memory" (

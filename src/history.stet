@@ -2,6 +2,7 @@
 import ./blocks { Block }
 import ./kernels
 import ./progress { Operation }
+import ./ridge { Ridge }
 import ./tiles { Length, Shape, Tile }
 
 pub data History { numbers: Map<(Tile, Int), List<F64>> }
@@ -16,9 +17,24 @@ pub spec fn History.shows(self, tile: Tile, operations: Int, numbers: [F64]) -> 
 }
 
 // Whether the operation takes its target from one entry to the next, reading the finished sources.
-pub spec fn History.obeys(self, shape: Shape, operation: Operation) -> Bool {
+// The ridge comes just before the first operation on a tile of the diagonal.
+pub spec fn History.obeys(self, shape: Shape, ridge: Ridge, operation: Operation) -> Bool {
   (tile, step) = (operation.target, operation.step)
-  if shape.has(tile) and @after(tile, step) is some(target) {
+  if shape.has(tile) and @after(tile, step) is some(before) {
+    if step == 0 and tile.row == tile.column {
+      if raised(before, ridge, shape.side, shape.rows_in(tile)) returns target {
+        @follows_from(target, shape, operation)
+      }
+    } else {
+      @follows_from(before, shape, operation)
+    }
+  }
+}
+
+// Whether the entry after this operation is what its arithmetic makes of `target`.
+spec fn History.follows_from(self, target: List<F64>, shape: Shape, operation: Operation) -> Bool {
+  (tile, step) = (operation.target, operation.step)
+  if shape.has(tile) {
     if step == tile.row {
       if factored(target, shape.side, shape.rows_in(tile)) returns next {
         @shows(tile, step + 1, next)
@@ -34,10 +50,10 @@ pub spec fn History.obeys(self, shape: Shape, operation: Operation) -> Bool {
 }
 
 // Whether each tile gets each of its operations once, in order.
-pub spec fn History.is_undisturbed(self, shape: Shape) -> Bool {
+pub spec fn History.is_undisturbed(self, shape: Shape, ridge: Ridge) -> Bool {
   opaque
 
-  every operation: Operation { @obeys(shape, operation) }
+  every operation: Operation { @obeys(shape, ridge, operation) }
 }
 
 // Whether a block has the numbers that belong with its stamp.
@@ -49,6 +65,12 @@ pub spec fn History.has(self, block: Block) -> Bool {
 
 pub spec fn History.has_all(self, blocks: [read Block]) -> Bool {
   every block in blocks { @has(block) }
+}
+
+fn raised(target: [F64], ridge: Ridge, side: Length, rows: Size) -> List<F64> {
+  var numbers = copy target
+  ridge.add_to(edit numbers, side, rows)
+  numbers
 }
 
 fn updated(target: [F64], left: [F64], right: [F64], side: Length) -> List<F64> {

@@ -12,7 +12,7 @@ import ./engine { Event }
 import ./layout
 import ./new_file
 import ./progress { Outcome }
-import ./store { Damaged, FactorFile, Store }
+import ./store { Damaged, FactorFile, OtherRidge, Store }
 import ./tiles { Length }
 
 // Once a matrix file exists, only a batch behind the undo log, or its rollback, can change it.
@@ -216,6 +216,7 @@ fn main() -> u8 {
     match failure {
       BadTable(problem) => io.report(exit_refused, "cholesky: {problem}")
       BadVector(problem) => io.report(exit_refused, "cholesky: {problem}")
+      OtherRidge(problem) => io.report(exit_refused, "cholesky: {problem}")
       io.Error(problem) => io.report(exit_file_error, "cholesky: {problem}")
       Damaged(problem) => io.report(exit_damaged, "cholesky: {problem}")
     }

@@ -72,6 +72,10 @@ pub fn Progress.of(take stamps: Triangle<Stamp>) -> Progress {
   Progress { stamps }
 }
 
+pub fn Progress.is_untouched(self) -> Bool {
+  @stamps.rows.all(row => row.all(stamp => stamp.is_untouched()))
+}
+
 pub spec fn Progress.is_finished(self, row: Int, column: Int) -> Bool {
   0 <= column <= row < @stamps.rows.size and @stamps.rows[row][column] is :finished
 }

@@ -25,6 +25,15 @@ pub Damaged is Shown {
   }
 }
 
+// The work in a file can't be undone, so it can't go on with another ridge.
+pub data OtherRidge { begun_with: Ridge }
+
+pub OtherRidge is Shown {
+  fn text(self) -> LogLine {
+    "factoring began with --ridge {@begun_with}; for another amount, import the table again"
+  }
+}
+
 pub type Store { file: io.File, pub readonly header: Header, pub readonly shape: Shape }
   claim @shape == @header.shape
 
@@ -38,7 +47,8 @@ pub fn open_to_read(path: Path) -> Store {
 }
 
 // Takes the file for this process alone, and undoes a batch that an earlier run didn't complete.
-pub fn open_to_edit(path: Path) -> Store {
+// If no ridge is asked for, the work goes on with the one that it has.
+pub fn open_to_edit(path: Path, asked: Ridge? = none) -> Store {
   claim never uses files except [files.read, io.open_to_write, io.File.lock, Store.roll_back]
   claim before io.open_to_write(_, create: may_create) { not may_create }
   claim if succeeds { Store.roll_back returned _ }
@@ -50,8 +60,17 @@ pub fn open_to_edit(path: Path) -> Store {
   file = io.open_to_write(path, create: false)
   file.lock(wait: 0s)
   store = Store.of(file)
+  ridge = store.choose_ridge(asked)
   store.roll_back()
-  store
+  store.with_ridge(ridge)
+}
+
+// The stamps decide whether work has begun, since the labels may show a batch that will be undone.
+fn Store.choose_ridge(self, asked: Ridge?) -> Ridge {
+  wanted = asked else no_ridge
+  if wanted == @header.ridge or @progress().is_untouched() { return wanted }
+  if asked is not none { fail OtherRidge { begun_with: @header.ridge } }
+  @header.ridge
 }
 
 fn Store.of(take file: io.File) -> Store {

@@ -87,6 +87,26 @@ test "a file's ridge is the one on the tiles that have been worked on" {
   expect store.header.ridge == quarter and store.progress().outcome() == :unfinished(1, 4)
 }
 
+test "a file that's been worked on keeps its ridge, and refuses another before it recovers" {
+  create_sample()
+  plant(3, below, quarter)
+  before = copy Fs.files["m"]
+  expect open_to_edit("m", each(no_ridge, Ridge { bits: 1 })) fails OtherRidge { begun_with }
+    and begun_with == quarter
+  expect Fs.files["m"] == before
+  expect open_to_edit("m", each(none, quarter)).header.ridge == quarter
+}
+
+test "a file whose first batch is undone takes any ridge" {
+  create_sample()
+  imported = copy Fs.files["m"]
+  Fs.files["m"].extend(imported[2 * 4096..][..4096])
+  plant(1, below, each(no_ridge, quarter))
+  asked: Ridge? = each(none, no_ridge, quarter, Ridge { bits: 1 })
+  expect open_to_edit("m", asked).header.ridge == (asked else no_ridge)
+  expect Fs.files["m"] == imported
+}
+
 test "a file with work from two ridges is refused, even if one is only in the undo log" {
   create_sample()
   (first, second) = each((quarter, no_ridge), (no_ridge, quarter), (quarter, Ridge { bits: 1 }))
@@ -192,7 +212,7 @@ test "a log that was never synced is synced before a tile is put back from it" {
   expect open_to_edit("m").read_block(last).numbers == [33.0, 0.0, 0.0, 0.0]
 }
 
-fn with_failing_sync(syncs_that_work: Int, work: fn() fails io.Error | Damaged) {
+fn with_failing_sync(syncs_that_work: Int, work: fn() fails io.Error | Damaged | OtherRidge) {
   Disk.syncs_before_failure = syncs_that_work
   work() catch _ {}
   Disk.syncs_before_failure = none

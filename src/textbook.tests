@@ -20,6 +20,12 @@ pub fn cholesky(matrix: Matrix) -> Answer {
   :factor(lower)
 }
 
+pub fn plus_diagonal(matrix: Matrix, amount: F64) -> Matrix {
+  List.filled_by(matrix.size, i => {
+    List.filled_by(matrix.size, j => if i == j { matrix[i][j] + amount } else { matrix[i][j] })
+  })
+}
+
 pub fn multiply(lower: Matrix, vector: [F64]) -> List<F64> {
   List.filled_by(lower.size, i => {
     var sum = 0.0
