@@ -12,6 +12,7 @@ import ./engine { Event }
 import ./layout
 import ./new_file
 import ./progress { Outcome }
+import ./ridge { Ridge }
 import ./store { Damaged, FactorFile, OtherRidge, Store }
 import ./tiles { Length }
 
@@ -51,6 +52,7 @@ const default_memory = Memory { bytes: 64 << 20 }
 
 data Factor {
   memory: Memory = default_memory,  // the memory allowance, such as 500K, 64M or 2G
+  ridge: Ridge? = none,  // add this amount, such as 1e-8, to each cell on the diagonal
   trace: Bool,  // print each operation, and each tile that's read, saved or dropped
 }
 
@@ -62,7 +64,7 @@ data Memory { bytes: Size }
 
 Command is cli.Cli { import_table as "import", export_factor as "export" }
 Import is cli.Cli { tile as "--tile ROWS" }
-Factor is cli.Cli { memory as "--memory SIZE" }
+Factor is cli.Cli { memory as "--memory SIZE", ridge as "--ridge AMOUNT" }
 Use is cli.Cli { memory as "--memory SIZE" }
 
 Memory is Shown {
@@ -134,7 +136,7 @@ fn run_factor(matrix: Path, options: Factor) -> u8 {
     any store.open_to_edit(_) returned opened { store.has_read_factor(opened.header) }
   }
 
-  opened = store.open_to_edit(matrix)
+  opened = store.open_to_edit(matrix, options.ridge)
   capacity = budget.capacity_for(opened.shape, options.memory.bytes)
     else return refuse_allowance(budget.least_memory(opened.shape))
 
