@@ -18,6 +18,12 @@ table Case     | rows: Size | side: Int | memory: Str | bad_row: Size? | exit_co
   // Finished tiles are saved three at a time.
   long_batches | 7          | 1         | "1M"        | none           | 0
   impossible   | 4          | 1         | "12K"       | 2              | 1
+  // The amount is all that saves the bad row.
+  with_ridge   | 4          | 1         | "12K"       | 2              | 0
+}
+
+fn Case.ridge(self) -> Str {
+  if self is :with_ridge { "--ridge 2" } else { "" }
 }
 
 fn Case.csv(self) -> Text {
@@ -33,7 +39,7 @@ fn with_matrix(case: Case, scene: fn()) {
       expect run_command("import m.csv {path} --tile {case.side}").exit_code == 0
     }
 
-    expect run_command("factor undisturbed").exit_code == case.exit_code
+    expect run_command("factor undisturbed {case.ridge()}").exit_code == case.exit_code
     main_host().edit_disk(disk => { disk.garbles_torn_writes = true })
     scene()
   })
@@ -45,7 +51,7 @@ fn expect_same_bytes() {
 
 fn check_interrupted(case: Case) {
   with_matrix(case, () => {
-    command = "factor m --memory {case.memory}"
+    command = "factor m --memory {case.memory} {case.ridge()}"
     _ = simulate(() => run_command(command))
 
     // Before it's resumed, the file gives the right answer, or says that it has none yet.
@@ -82,9 +88,27 @@ test "whatever fails, a matrix that has no factor ends with the same bytes" with
   check_interrupted(:impossible)
 }
 
+test "whatever fails, the amount is added just once" with scenarios {
+  check_interrupted(:with_ridge)
+}
+
 type Crash = kill | power_loss
 data Interruption { crash: Crash, at_file_operation: u8, has_more_memory: Bool }
 type Interruptions = List<Interruption> where it.size <= 8
+
+fn interrupt(command: Str, crash: Crash, at_file_operation: Int) {
+  _ = sim.pause_at_file_operation(
+    at_file_operation,
+    1m,
+    () => run_command(command),
+    _ => {
+      match crash {
+        :kill => kill()
+        :power_loss => power_loss()
+      }
+    },
+  )
+}
 
 test "one interruption after another, even in a recovery, gives the same bytes" (
   case: Case,
@@ -93,19 +117,50 @@ test "one interruption after another, even in a recovery, gives the same bytes" 
   with_matrix(case, () => {
     for interruption in interruptions {
       memory = if interruption.has_more_memory { "1M" } else { case.memory }
-      _ = sim.pause_at_file_operation(
-        1 + Int(interruption.at_file_operation),
-        1m,
-        () => run_command("factor m --memory {memory}"),
-        _ => match interruption.crash {
-          :kill => kill()
-          :power_loss => power_loss()
-        },
-      )
+      command = "factor m --memory {memory} {case.ridge()}"
+      interrupt(command, interruption.crash, 1 + Int(interruption.at_file_operation))
     }
 
-    expect run_command("factor m").exit_code == case.exit_code
+    expect run_command("factor m {case.ridge()}").exit_code == case.exit_code
     expect_same_bytes()
+  })
+}
+
+test "a run that's resumed with another amount, or none, never mixes them" with scenarios {
+  (first, second): (Str, Str) = each(
+    ("--ridge 2", "--ridge 3"),
+    ("--ridge 2", "--ridge 0"),
+    ("--ridge 2", ""),
+    ("", "--ridge 2"),
+  )
+  crash = each(Crash.all)
+  with_matrix(:tight_memory, () => {
+    imported = read_file_bytes("m") else panic("the file was imported")
+    for (path, option) in [("first", first), ("second", second)] {
+      write_file(path, imported)
+      expect run_command("factor {path} {option}").exit_code == 0
+    }
+
+    // These reach from before the first batch to after the second.
+    var times_begun = 0
+    for operation in 25..65 {
+      write_file("m", imported)
+      interrupt("factor m --memory 12K {first}", crash, operation)
+      is_begun = not run_command("status m").stdout.starts_with("unfinished: 0 of")
+      times_begun += Int(is_begun)
+      before = read_file_bytes("m")
+      resumed = run_command("factor m {second}")
+      if is_begun and second != "" {
+        expect resumed.exit_code == 2 and read_file_bytes("m") == before
+        expect run_command("factor m {first}").exit_code == 0
+      } else {
+        expect resumed.exit_code == 0
+      }
+
+      expect read_file_bytes("m") == read_file_bytes(if is_begun { "first" } else { "second" })
+    }
+
+    expect 10 < times_begun < 30
   })
 }
 
@@ -117,12 +172,14 @@ test "damage to a file that's in any state never gives a wrong factor" (
   killed_at_file_operation: u8,
   page: u8,
   place: Place,
+  has_ridge: Bool,
 ) with scenarios {
-  with_matrix(:tight_memory, () => {
+  case: Case = if has_ridge { :with_ridge } else { :tight_memory }
+  with_matrix(case, () => {
     _ = sim.pause_at_file_operation(
       1 + Int(killed_at_file_operation),
       1m,
-      () => run_command("factor m --memory 12K"),
+      () => run_command("factor m --memory 12K {case.ridge()}"),
       _ => kill(),
     )
 
@@ -131,7 +188,7 @@ test "damage to a file that's in any state never gives a wrong factor" (
     write_file("m", bytes)
 
     status = run_command("status m")
-    resumed = run_command("factor m")
+    resumed = run_command("factor m {case.ridge()}")
     (exported, expected) = (run_command("export m"), run_command("export undisturbed"))
     expect resumed.exit_code == 0 or (resumed.exit_code == 4 and exported.exit_code != 0)
     if exported != expected {
@@ -156,6 +213,8 @@ test "two commands at once act as if one ran after the other" with scenarios {
   (first, second): (Str, Str) = each(
     ("factor m", "export m"),
     ("export m", "factor m"),
+    ("factor m --ridge 1", "factor m --ridge 2"),
+    ("factor m", "factor m --ridge 2"),
     ("import a.csv new", "factor new"),
     ("import a.csv new", "import b.csv new"),
   )

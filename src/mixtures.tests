@@ -83,6 +83,38 @@ test "a file in the first format doesn't mix with a new one" with scenarios {
   })
 }
 
+test "one table's factors with two amounts don't mix, in either format" with scenarios {
+  (own, other): (Str, Str) = each(("0", "1"), ("1", "0"), ("1", "2"))
+  with_tool(() => {
+    if each(true, false) {
+      import_table("a", "4,2\n2,10")
+    } else {
+      write_file("a", old_files.imported())
+    }
+
+    write_file("b", bytes_of("a"))
+    expect run_command("factor a --ridge {own}").exit_code == 0
+    expect run_command("factor b --ridge {other}").exit_code == 0
+
+    // Each tile, or a record in the undo log.
+    (from, to) = each((1, 1), (2, 2), (3, 3), (3, 4))
+    write_over("a", to * page, bytes_of("b")[from * page..][..page])
+    expect_damaged("a")
+  })
+}
+
+test "tiles that are put back as they were imported get the file's amount again" with scenarios {
+  with_tool(() => {
+    import_table("a", "4,2\n2,10")
+    imported = bytes_of("a")
+    expect run_command("factor a --ridge 1").exit_code == 0
+    factored = bytes_of("a")
+    at = each(1, 2, 3) * page
+    write_over("a", at, imported[at..][..page])
+    expect run_command("factor a").exit_code == 0 and bytes_of("a") == factored
+  })
+}
+
 type Row = Int where 0 <= it < 4
 type Page = Int where 0 <= it < 12  // The header, ten tiles, and one more in the undo log.
 type Stage = imported | killed(at_file_operation: u8) | ended
@@ -184,6 +216,40 @@ test "a run gives no answer for a file that has since become another table's" wi
     }
 
     expect operation > 10
+  })
+}
+
+test "no answer mixes two amounts, whenever one's factor is copied over the other's"
+    with scenarios {
+  (own, other): (Str, Str) = each(("0", "1"), ("1", "0"), ("1", "2"))
+  command: Str = each("factor a --ridge {own}", "export a", "solve a vectors")
+  with_tool(() => {
+    write_file("vectors", "1,1\n")
+    for path in ["a", "b"] { import_table(path, "4,2\n2,10") }
+    expect run_command("factor b --ridge {other}").exit_code == 0
+    if not command.starts_with("factor") { _ = run_command("factor a --ridge {own}") }
+    (a, b) = (bytes_of("a"), bytes_of("b"))
+    answer = run_command(command)
+    own_factor = bytes_of("a")
+
+    // A copy that comes while the file is being opened may just give the command another file.
+    write_file("a", b)
+    answer_for_b = run_command(command)
+
+    var operation = 1, times_noticed = 0
+    write_file("a", a)
+    while disturbed(command, operation, () => write_over("a", 0, b)) is some(result) {
+      if result.exit_code == 4 { times_noticed += 1 }
+      expect result == answer
+        or result == answer_for_b
+        or (is_damaged(result) and answer.stdout.starts_with(result.stdout))
+      after = bytes_of("a")
+      expect after == b or after == own_factor or is_damaged(run_command("status a"))
+      write_file("a", a)
+      operation += 1
+    }
+
+    expect times_noticed > 5
   })
 }
 
