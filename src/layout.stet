@@ -184,6 +184,9 @@ pub fn decode_label(header: Header, bytes: [u8]) -> Label? {
   }
 
   claim if result is not none { bytes.le64(8) == header.table_id }
+  claim if result is some(label) and label.stamp != :updated(0) {
+    bytes.le64(0) == header.ridge.bits
+  }
 
   if table_of_label(bytes) != header.table_id { return none }
   (row, column) = (try Index.of(bytes.load_le32(16)), try Index.of(bytes.load_le32(20)))
@@ -250,6 +253,15 @@ pub spec fn is_record_of(header: Header, record: [u8], block: Block) -> Bool {
 pub proof fn tables_are_apart(writer: Header, reader: Header, label: Label) {
   claim table_of_label(encode_label(writer, label)) == writer.table_id
   claim if reader.table_id != writer.table_id {
+    decode_label(reader, encode_label(writer, label)) is none
+  }
+}
+
+// Work that's saved with one ridge is recognized as that ridge's, and no other accepts it.
+pub proof fn ridges_are_apart(writer: Header, reader: Header, label: Label) {
+  require label.stamp != :updated(0)
+  claim ridge_of_label(encode_label(writer, label)) == writer.ridge
+  claim if reader.ridge != writer.ridge {
     decode_label(reader, encode_label(writer, label)) is none
   }
 }

@@ -136,6 +136,17 @@ fn run_factor(matrix: Path, options: Factor) -> u8 {
     any store.open_to_edit(_) returned opened { store.has_read_factor(opened.header) }
   }
 
+  // The work is done, and the file is checked, with the amount that was given.
+  claim before engine.factor(opened, _, _) {
+    if options.ridge is some(given) { opened.header.ridge == given }
+  }
+
+  claim if succeeds and result == 0 and options.ridge is some(given) {
+    any store.open_to_edit(_) returned opened {
+      opened.header.ridge == given and store.has_read_factor(opened.header)
+    }
+  }
+
   opened = store.open_to_edit(matrix, options.ridge)
   capacity = budget.capacity_for(opened.shape, options.memory.bytes)
     else return refuse_allowance(budget.least_memory(opened.shape))

@@ -32,6 +32,13 @@ pub Ridge is FromText {
 pub fn Ridge.add_to(self, edit tile: [F64], side: Length, rows: Size) {
   require tile.size == side * side, rows <= side
 
+  // Each cell on the diagonal gets one addition, and no other cell changes by a bit.
+  claim every row in 0..side, column in 0..side {
+    before = (old tile)[row * side + column]
+    is_added_to = row == column and row < rows and @bits != 0
+    identical(tile[row * side + column], if is_added_to { before + @amount() } else { before })
+  }
+
   // Adding 0 would turn a -0 into 0, and so change the file's bytes.
   if self == no_ridge { return }
   for row in 0..rows { tile[row * side + row] += @amount() }

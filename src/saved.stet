@@ -1,6 +1,7 @@
 // What the bytes of a matrix file mean, wherever a run stopped. Only claims use this.
 import ./layout { Header }
 import ./progress { Stamp }
+import ./ridge { Ridge }
 import ./tiles { Shape, Tile }
 
 pub spec fn record_at(shape: Shape, contents: [u8], offset: Int) -> [u8] {
@@ -106,6 +107,19 @@ pub spec fn is_foreign(header: Header, contents: [u8], position: Int) -> Bool {
 pub spec fn is_one_table(header: Header, contents: [u8]) -> Bool {
   every position in 0..header.shape.tile_count() + slots(header.shape, contents) {
     not is_foreign(header, contents, position)
+  }
+}
+
+// Returns the ridge on the record that has this many before it, if it's been worked on.
+pub spec fn ridge_at(shape: Shape, contents: [u8], position: Int) -> Ridge? {
+  record = record_at(shape, contents, layout.page_size + position * layout.record_size(shape))
+  if record.size != layout.record_size(shape) { return none }
+  layout.ridge_of_label(record[record.size - layout.label_size..])
+}
+
+pub spec fn has_one_ridge(shape: Shape, contents: [u8], ridge: Ridge) -> Bool {
+  every position in 0..shape.tile_count() + slots(shape, contents) {
+    if ridge_at(shape, contents, position) is some(found) { found == ridge }
   }
 }
 

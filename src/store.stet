@@ -57,6 +57,14 @@ pub fn open_to_edit(path: Path, asked: Ridge? = none) -> Store {
     any io.File.lock(_, _, is_shared) returned _ { not is_shared }
   }
 
+  // Nothing is changed until the ridge has been accepted.
+  claim before Store.roll_back(_) { Store.choose_ridge returned _ }
+  claim if succeeds {
+    last Store.choose_ridge returned chosen and result.header.ridge == chosen
+  }
+
+  claim if succeeds and asked is some(ridge) { result.header.ridge == ridge }
+
   file = io.open_to_write(path, create: false)
   file.lock(wait: 0s)
   store = Store.of(file)
@@ -67,6 +75,19 @@ pub fn open_to_edit(path: Path, asked: Ridge? = none) -> Store {
 
 // The stamps decide whether work has begun, since the labels may show a batch that will be undone.
 fn Store.choose_ridge(self, asked: Ridge?) -> Ridge {
+  claim if succeeds and asked is some(ridge) { result == ridge }
+
+  // A file's ridge only changes if no tile has been worked on, and only to the one that's asked
+  // for.
+  claim if succeeds and result != @header.ridge {
+    result == (asked else no_ridge)
+      and any Store.progress(_) returned found {
+        every tile: Tile {
+          if found.stamps.has(tile) { found.stamps.at(tile) == :updated(0) }
+        }
+      }
+  }
+
   wanted = asked else no_ridge
   if wanted == @header.ridge or @progress().is_untouched() { return wanted }
   if asked is not none { fail OtherRidge { begun_with: @header.ridge } }
@@ -78,6 +99,7 @@ fn Store.of(take file: io.File) -> Store {
   claim every contents: List<u8> {
     if succeeds and io.holds(result.file.name, contents) {
       saved.is_one_table(result.header, contents)
+        and saved.has_one_ridge(result.shape, contents, result.header.ridge)
     }
   }
 
@@ -102,13 +124,21 @@ fn Store.with_ridge(take self, ridge: Ridge) -> Store {
 // mixture. A label that's really torn is left to whatever reads it.
 fn Store.check_labels(self) -> Ridge {
   claim every contents: List<u8> {
-    if succeeds and io.holds(@file.name, contents) { saved.is_one_table(@header, contents) }
+    if succeeds and io.holds(@file.name, contents) {
+      saved.is_one_table(@header, contents) and saved.has_one_ridge(@shape, contents, result)
+    }
   }
 
   var found: Ridge? = none
   for position in 0..@shape.tile_count() + @undo_slots() {
     invariant every seen in 0..position, contents: List<u8> {
       if io.holds(@file.name, contents) { not saved.is_foreign(@header, contents, seen) }
+    }
+
+    invariant every seen in 0..position, contents: List<u8> {
+      if io.holds(@file.name, contents) and saved.ridge_at(@shape, contents, seen) is some(ridge) {
+        found == ridge
+      }
     }
 
     end = layout.page_size + (position + 1) * layout.record_size(@shape)
