@@ -72,6 +72,8 @@
 - A run notices a change to its file when it next reads a changed part, and reads the header again
   before it answers. A write that it had already begun can still spoil the new copy, which is then
   damaged. If the file is replaced by a rename, the run goes on with the one that it opened.
+- A copy of the same table with another amount has the same header. So a run or a recovery that it
+  lands on may go on writing to it for a while, which leaves it damaged.
 - A file in the first format stays in it. Versions that wrote that format refuse newer files.
 - Versions from before `--ridge` call a file damaged if it has an amount above 0.
 - `export` checks tiles as it goes. It stops partway, with code 4, at one that's damaged, or if

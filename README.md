@@ -27,10 +27,21 @@ Build it with `stet build -o tmp/cholesky`, and put that on your PATH.
     $ cholesky factor bad.chol
     impossible at row 3: the matrix isn't positive definite
 
+A table that comes from fewer observations than it has rows is singular. A small amount on its
+diagonal is the usual cure. Without one, this table would be impossible at row 2:
+
+    $ printf '1,1\n1,1\n' | cholesky import - singular.chol
+    imported 2 by 2, in tiles of 2 by 2
+    $ cholesky factor singular.chol --ridge 1e-8
+    factored
+    $ cholesky export singular.chol
+    1.000000005,0
+    0.999999995,0.00014142135571917907
+
 | Command | What it does |
 |-|-|
 | `import CSV MATRIX` | Makes a matrix file from a square table with no headings, or from standard input for `-`. `--tile ROWS` sets a tile's side (256). The table has to be exactly symmetric, unless `--lower` says to ignore the cells above the diagonal. |
-| `factor MATRIX` | Factors the file in place, or resumes. **The original matrix is gone afterward,** even if it has no factor. `--memory SIZE` sets the allowance (64M), which may differ from run to run. `--trace` prints each operation, and each tile that's read, saved or dropped. |
+| `factor MATRIX` | Factors the file in place, or resumes. **The original matrix is gone afterward,** even if it has no factor. `--memory SIZE` sets the allowance (64M), which may differ from run to run. `--ridge AMOUNT` factors the table with that amount added to each cell on its diagonal. `--trace` prints each operation, and each tile that's read, saved or dropped. |
 | `status MATRIX` | Says whether it's factored, impossible or unfinished. It reads a factored or impossible file through, to check it for damage. |
 | `export MATRIX` | Prints the lower triangular factor as CSV. |
 | `multiply MATRIX CSV` | Prints the factor times each vector. Each line of the CSV, or of standard input for `-`, is one vector, and gets one line in answer. `--memory SIZE` sets the allowance (64M), for the vectors as well as the tiles. |
@@ -50,12 +61,21 @@ having printed every answer before it.
 A row is impossible when its pivot, as computed, isn't above zero. There's no tolerance, so a
 singular table, such as one that lists a variable twice, may get either answer.
 
+The amount for `--ridge` is written as a cell is, and must be finite, and zero or more. The results
+have the same digits as if the sums had been imported, and a row whose sum overflows is impossible.
+**Give it on the first run.** Once a run has saved any work, the file keeps to that run's amount, or
+to 0 if it had none, and any other is refused with exit code 2. So a file that's been found
+impossible can't be tried again with more: that takes a new import, or a copy from before the run.
+To resume, repeat the command. Without `--ridge`, a run goes on with the file's amount, but a file
+has none while `status` says that 0 operations are done.
+
 A CSV needs no final newline, so one that's cut off inside its very last number can't be detected.
 
 A file that holds a tile from another table is damaged, as after a copy that was interrupted or that
 landed on a run. So is one that a run finds changed under it. Each tile carries a 64-bit hash of its
 table, so two tables pass for one about once in 2^64 pairs (18 billion billion). A tile that's only
-partly another's passes its 32-bit checksum about once in four billion times.
+partly another's passes its 32-bit checksum about once in four billion times. A file that holds work
+done with two amounts is damaged too.
 
 Files from before tiles had that hash, which begin with `CHOLESK1`, still work with every
 command. A mixture of two of those can't be detected, so import their tables again if you still have
@@ -75,6 +95,9 @@ the ready operation that needs the fewest reads (src/schedule.stet and src/ranki
 tiles in memory (src/cache.stet). It writes tiles back in batches, after copying their old contents
 to an undo log at the end of the file (src/undo_log.stet). That log takes at most 64 tiles, and at
 most an eighth of them, or else one.
+
+The `--ridge` amount is added in each diagonal tile's first operation (src/blocks.stet). Every tile
+that's been worked on is saved with the amount beside its stamp.
 
 `multiply` and `solve` read a batch of vectors (src/csv_vectors.stet), change them in place as the
 tiles go by (src/sweeps.stet), and only then print them (src/answers.stet).
@@ -125,6 +148,17 @@ tiles go by (src/sweeps.stet), and only then print them (src/answers.stet).
   back.
 - A tile only comes into memory with the stamp that the run expects.
 
+**The amount on the diagonal**
+- Adding it to a tile is one addition for each cell on the diagonal, and changes no other cell. An
+  amount of 0 changes no bit. The undisturbed run above does that once for each diagonal tile, just
+  before its first operation.
+- A record that's been worked on only counts as intact, here and above, if it has the run's amount.
+  If `--ridge` is given, that's the amount, so `factor` exits with 0 only if every tile has it.
+- A run only takes another amount than the one on the file's labels if no stamp shows any work. It
+  recovers nothing until that's been decided.
+- A file isn't opened, or recovered, if whole labels on its work, among its tiles or in its undo
+  log, have two amounts.
+
 **Multiplying and solving**
 - They only read and lock files, and judge no vector unless every tile's stamp says it's finished.
 - A tile's numbers only come from bytes that were just found intact, finished and this table's, with
@@ -157,6 +191,8 @@ tiles go by (src/sweeps.stet), and only then print them (src/answers.stet).
   in order, also when the file is harmed during the run.
 - How often those two commands read the file. Their speed was measured by hand.
 - Finding the first impossible row, also in singular tables and ones that overflow.
+- That `--ridge` gives the digits of a table that was imported with the sums, also after kills and
+  power cuts, and that no amount, or 0, gives the same bytes as before there was the option.
 - Recovery as a whole. The bytes are the same after simulated kills, power cuts, torn or garbled
   writes, full disks and failed syncs, also during a recovery, and after real kills of the built
   program.
