@@ -103,17 +103,21 @@ that's been worked on is saved with the amount beside its stamp.
 tiles go by (src/sweeps.stet), and only then print them (src/answers.stet).
 
 ## What's proved
+A tile is saved as a *record*: its numbers, and a *label* with its place, its stamp, its table's id
+and any `--ridge` amount. A record is *intact* if its checksums match, it has the id that the file's
+header had when it was opened, and any work on it is labeled with the run's amount. A *rollback*
+undoes an interrupted batch of writes, from the undo log.
+
 **Order of the work**
 - An operation is chosen only if it's its tile's next one and the tiles that it reads are finished.
   It moves that tile's stamp on by one, and no other. The work never stalls unless a row is
   impossible.
-- No ready operation needs fewer tiles read into memory than the one that's run, and it reads just
-  as many as were counted.
+- Of the operations that are ready, the one that's run reads the fewest tiles into memory.
 
 **Resuming** (src/saved.stet and src/history.stet define the terms)
 - A tile's stamp and numbers are written as one record, in its own place, and read back as one.
-- A run starts from the stamp on each tile's intact copy in the undo log, or else on the record in
-  its place. A rollback puts that same record in place before it drops the log.
+- A tile resumes from its intact copy in the undo log, if it has one, and otherwise from its own
+  place. A rollback puts that copy back before it drops the log.
 - If each tile that a run reads has the numbers that an undisturbed run had at that stamp, so does
   each tile that it saves, whatever its memory and wherever it resumed.
 - A crash doesn't change the stamp and numbers that a tile resumes from, provided that the tile is
@@ -123,13 +127,17 @@ tiles go by (src/sweeps.stet), and only then print them (src/answers.stet).
 - A batch overwrites a record only after it has found that record intact, copied it to the undo log
   and synced. It never writes over a copy that it has made.
 - A rollback writes only intact copies from the log, and only after syncing it. It writes none
-  unless a tile differs from its copy, or the file has an earlier rollback's mark.
-- Both drop the log only after syncing the tiles. Nothing else writes to a matrix file once it's
-  imported, and only `import` makes a file.
+  unless a tile differs from its copy, or an earlier rollback was interrupted.
+- Both drop the log only after syncing the tiles.
+- Apart from those two, only `import` writes or makes a file. That it never replaces one is only
+  tested.
 
 **Memory and disk**
-- A run has one cache. Its tiles, and an estimate of the buffers and bookkeeping, fit in `--memory`.
-- A batch logs at most 64 tiles, and at most an eighth of them, or else one.
+- The tiles that `factor` holds, plus an estimate for everything else, fit in `--memory`. So do a
+  tile and a batch of vectors in `multiply` and `solve`, by a similar estimate. The memory that the
+  process really takes isn't proved.
+- The undo log holds at most 64 tiles, and at most an eighth of the file's. But it may always hold
+  one, so a file that's a single tile doubles in size while it's saved.
 - No two tiles share a byte of the file, and a header reads back as it was written.
 
 **Answers**
@@ -139,43 +147,41 @@ tiles go by (src/sweeps.stet), and only then print them (src/answers.stet).
 - Nothing is exported unless every tile's stamp says that it's finished. Each line of a tile that's
   exported has the checksum that it had while that tile was found intact and finished.
 
-**One table**
-- A record only counts as intact, here and above, if it has the id that the header had when the file
-  was opened. So each tile that's worked on, saved, put back or exported has that id.
-- A file isn't opened, or recovered, if a label among its tiles or in its undo log is whole and has
-  another id.
-- A rollback reads the header again, and finds it the same, between reading a copy and putting it
-  back.
+**One table** (files in the first format have no id, so ids can't tell two of them apart)
+- Each tile that's worked on, saved, put back or exported has the id in the file's header.
+- A file isn't opened, or recovered, if an undamaged label in it has another id, even in the undo
+  log.
+- Just before a rollback puts a copy back, it checks that the header hasn't changed.
 - A tile only comes into memory with the stamp that the run expects.
 
 **The amount on the diagonal**
 - Adding it to a tile is one addition for each cell on the diagonal, and changes no other cell. An
   amount of 0 changes no bit. The undisturbed run above does that once for each diagonal tile, just
   before its first operation.
-- A record that's been worked on only counts as intact, here and above, if it has the run's amount.
-  If `--ridge` is given, that's the amount, so `factor` exits with 0 only if every tile has it.
-- A run only takes another amount than the one on the file's labels if no stamp shows any work. It
-  recovers nothing until that's been decided.
-- A file isn't opened, or recovered, if whole labels on its work, among its tiles or in its undo
-  log, have two amounts.
+- If `--ridge` is given, the work is done with that amount, and `factor` exits with 0 only if every
+  tile is labeled with it.
+- A file's amount can only change while its stamps show no work. A run that's refused for its amount
+  changes nothing.
+- A file isn't opened, or recovered, if its undamaged labels show work with two amounts, even in the
+  undo log.
 
 **Multiplying and solving**
 - They only read and lock files, and judge no vector unless every tile's stamp says it's finished.
-- A tile's numbers only come from bytes that were just found intact, finished and this table's, with
-  the checksum that was noted for that tile at the start.
-- A batch's answers are printed only after it has read every tile so, and found the header the same.
-  Each number in them is finite.
-- A batch of vectors, a tile and an estimate of the buffers and bookkeeping fit in `--memory`. An
-  allowance is too small only if that estimate for one vector doesn't fit.
+- Each time a tile is used, it has just been found intact and finished, with the checksum that it
+  had at the start.
+- Answers are printed only after every tile has been read for their batch of vectors, and the header
+  has been found unchanged. Each number in them is finite.
 
 ### Where the proofs stop
+- They rule out wrong steps, but not a needless refusal or a panic. That a good file, allowance or
+  vector gets its answer is only tested. So are the messages, and the exit code for each failure.
 - Each proof is about one run, or one step of a recovery. That together they give the same bytes
   after any series of crashes is only tested. So is that a real crash leaves a file which meets the
   conditions above: the proofs see the writes and syncs that are asked for, and not the disk.
 - The proofs about resuming and opening suppose that no program which ignores the lock changes the
   file meanwhile.
 - Those about numbers say that the same arithmetic is done, and not that it's right.
-- "Intact" also means that a 32-bit checksum matches. Random damage passes once in four billion times.
+- The checksums have 32 bits, so random damage passes for intact once in four billion times.
 
 ## What's checked as it runs
 - Each operation tests the stamps on its own tiles, so it can't be applied twice or out of turn.
