@@ -65,3 +65,59 @@ README.md or NOTES.md names each of these. I tried them, and they could hurt a u
   that stalls for 70 seconds, two imports at once, signals, and piping the program into itself.
 - Time and memory on up to 4,000 rows, with tiles of 4 to 4,000 rows and up to 5,000,000 vectors.
   One tile of 4,000 rows factors about 12 times slower than the default tiles do.
+
+## 2027-01-08, at d1129a9
+A second review of the same code, of what the first didn't try. There's one new small bug, and more
+of the first review's bug 1. I found no wrong factor, wrong answer or panic. The examples use this:
+
+    table() { python3 -c "for i in range($1): print(','.join(str($2**abs(i-j)) for j in range($1)))"; }
+
+### Bugs, worst first
+**1. `factor` silently erases another table that follows its own in the file.**
+
+    table 600 .9 | cholesky import - a; cholesky factor a
+    table 600 .5 | cholesky import - b
+    cat a b > both; cholesky factor both
+
+- Right: exit code 4, with the file left as it is. README.md says that "a file that holds a tile
+  from another table is damaged". NOTES.md says so of one in the undo log too, and that `factor`
+  "changes no bytes" of a file that's already factored. With `--tile 16` on both imports, I get 4.
+- Seen: `factored` and 0, and `both` shrinks from 6,348,800 bytes to 3,174,400, so all of `b` is
+  gone from it. A run that's refused for `--memory 1` erases it too. Before that, `status` says
+  `factored` and `export` prints the factor of `a`, which is right for `a`.
+- It takes an unusual step, and loses data only if `b` wasn't kept. A copy in place is missed too,
+  though harmlessly: after `dd conv=notrunc` of a 100-row file over `a`, `status` exits with 0,
+  where a 300-row one gives 4.
+
+**2. `multiply` and `solve` go over the allowance on long vectors too, if the tiles are small.**
+The first review saw this only with 33 to 64 rows, so a fix for those alone wouldn't be enough.
+
+    table 1281 .99 | cholesky import - m --tile 32; cholesky factor m
+    yes $(seq -s, 1281) | head -100000 | /usr/bin/time -f %MK cholesky solve m - --memory 1G >/dev/null
+
+- Right: at most about 1,052,000K, which is 1G (1,048,576K) and README.md's 3 MB for the program.
+- Seen: 1,058,800K for both commands. On a table of the same size, `multiply` took 1,079,000K with
+  200,000 vectors, which is 30 MB over. Tiles of 16 went over too, and the default tile didn't.
+
+### A known gap, for the owner to decide
+**A version from before `--ridge` can ruin an interrupted run that has an amount.** NOTES.md says
+only that it calls the file damaged, but its `factor` cuts off the undo log first. I killed
+`factor --ridge .01` during a batch, and left one tile half written, as a power cut would. Today's
+program recovered a copy of that file to the right bytes. Once the version at 936e328 had refused
+the file, today's said `tile (14,10) is damaged`, so the table would have to be imported again. With
+no torn tile, nothing was lost. It matters only where an old version is still installed.
+
+### What I tried
+- 5,400 imitated power cuts on 600 random tables, several in a row on each. I recorded the built
+  program's writes, and kept, lost or garbled each sector that hadn't been synced. The allowance
+  varied, as did the amount before any work was kept. Each ended with the same bytes.
+- 33,000 rows (4.4 GB), stopped three times by signals, and then solved against a known answer.
+  One tile of over 2 GB, in a table that's impossible at row 2.
+- `factor`'s memory with tiles of 1 to 1,449 rows. It was never 3 MB over the allowance.
+- Correlations that decay to subnormal numbers. They take up to four times as long.
+- Syncs, writes and renames that take 40 to 70 seconds, output that stalls, and non-blocking pipes.
+  Systems that lack newer calls, hard links, locks or threads, and a file that appears under
+  `import`'s name while it runs. Each gave the right result, or 3.
+- 4,000 odd cells, which `import` and `multiply` read alike, with or without a final newline. Input
+  that comes a byte at a time, repeated and empty options, and output appended to the matrix file.
+- 50 copies of the same table with another amount, onto a run. Each gave a right factor or 4.
