@@ -38,6 +38,15 @@ test "the factor is that of the table with the amount on its diagonal" with scen
   })
 }
 
+test "plain factor refuses a file that has an amount, though solve needs none" with scenarios {
+  with_tool(() => {
+    import_table("t", short_table, 2)
+    expect run_command("factor t --ridge 0.25") == printed("factored")
+    expect run_command("factor t") == begun_with("0.25")
+    expect run_command("solve t -", input: "4,2,-2\n") == printed("1,0,0")
+  })
+}
+
 test "a bad amount is refused, and the file is left as it is" with scenarios {
   with_tool(() => {
     import_table("t", short_table, 2)
