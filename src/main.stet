@@ -12,7 +12,7 @@ import ./engine { Event }
 import ./layout
 import ./new_file
 import ./progress { Outcome }
-import ./ridge { Ridge }
+import ./ridge { Ridge, no_ridge }
 import ./store { Damaged, FactorFile, OtherRidge, Store }
 import ./tiles { Length }
 
@@ -136,14 +136,13 @@ fn run_factor(matrix: Path, options: Factor) -> u8 {
     any store.open_to_edit(_) returned opened { store.has_read_factor(opened.header) }
   }
 
-  // The work is done, and the file is checked, with the amount that was given.
-  claim before engine.factor(opened, _, _) {
-    if options.ridge is some(given) { opened.header.ridge == given }
-  }
+  // The work is done, and the file is checked, with the amount on this command line, whatever
+  // earlier runs have left.
+  claim before engine.factor(opened, _, _) { opened.header.ridge == (options.ridge else no_ridge) }
 
-  claim if succeeds and result == 0 and options.ridge is some(given) {
+  claim if succeeds and result == 0 {
     any store.open_to_edit(_) returned opened {
-      opened.header.ridge == given and store.has_read_factor(opened.header)
+      opened.header.ridge == (options.ridge else no_ridge) and store.has_read_factor(opened.header)
     }
   }
 
