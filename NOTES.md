@@ -1,8 +1,7 @@
 # Notes
 
 ## Open questions
-1. Should `factor` without `--ridge` go on with a file that was begun with an amount? For now it
-   does, with that amount, so that a run can be resumed by someone who doesn't know it.
+None.
 
 ## Rules that must always hold
 1. The factor times its mirror image is my matrix, plus any `--ridge` amount on its diagonal, to
@@ -24,7 +23,9 @@
     files in the first format that were mixed before the command began can't be told apart (rule 8).
 12. `multiply` and `solve` stay within my memory allowance, however many vectors I give them.
 13. A file that's never given `--ridge` is factored to the same bytes as before there was one.
-14. No answer comes from work that was done with two amounts, or with another than the one I gave.
+14. No answer comes from work that was done with two amounts, or with another than the one I gave. When
+    `factor` says `factored`, the factor has exactly the amount on that command line, or none,
+    whenever earlier runs were killed.
 
 ## Other rules
 - Rows, columns and tiles count from 1 in everything that's printed.
@@ -32,7 +33,7 @@
 - A CSV needs no final newline.
 - There's no tolerance: a row is impossible when its pivot, as computed, isn't above zero.
 - `--ridge` takes a finite amount that's zero or more, spelled and rounded as a cell is, so `-0` is
-  0. Anything else is refused with 2, before the file is opened. 0 gives the same bytes as none.
+  0. Anything else is refused with 2, before the file is opened. No `--ridge` means `--ridge 0`.
 - The amount is added to each cell on the diagonal once, with one rounding, before any update. So
   the digits are those of a table that was imported with the sums. A row whose sum overflows is
   impossible.

@@ -63,11 +63,10 @@ singular table, such as one that lists a variable twice, may get either answer.
 
 The amount for `--ridge` is written as a cell is, and must be finite, and zero or more. The results
 have the same digits as if the sums had been imported, and a row whose sum overflows is impossible.
-**Give it on the first run.** Once a run has saved any work, the file keeps to that run's amount, or
-to 0 if it had none, and any other is refused with exit code 2. So a file that's been found
-impossible can't be tried again with more: that takes a new import, or a copy from before the run.
-To resume, repeat the command. Without `--ridge`, a run goes on with the file's amount, but a file
-has none while `status` says that 0 operations are done.
+**Give it on every run,** since no `--ridge` means `--ridge 0`. Once a run has saved any work, the
+file keeps to that run's amount. `factor` refuses any other with exit code 2, and names the one to
+give. So a file that's been found impossible can't be tried again with more: that takes a new
+import, or a copy from before the run. The other commands need no amount.
 
 A CSV needs no final newline, so one that's cut off inside its very last number can't be detected.
 
@@ -158,8 +157,8 @@ undoes an interrupted batch of writes, from the undo log.
 - Adding it to a tile is one addition for each cell on the diagonal, and changes no other cell. An
   amount of 0 changes no bit. The undisturbed run above does that once for each diagonal tile, just
   before its first operation.
-- If `--ridge` is given, the work is done with that amount, and `factor` exits with 0 only if every
-  tile is labeled with it.
+- The work is done with the amount in this run's options, and `factor` exits with 0 only if every
+  tile is labeled with it. That no `--ridge` is read as 0 is only tested.
 - A file's amount can only change while its stamps show no work. A run that's refused for its amount
   changes nothing.
 - A file isn't opened, or recovered, if its undamaged labels show work with two amounts, even in the

@@ -24,7 +24,7 @@ fn impossible_at(row: Int) -> CommandResult {
 }
 
 fn begun_with(amount: Str) -> CommandResult {
-  message = "factoring began with --ridge {amount}; for another amount, import the table again"
+  message = "factoring began with --ridge {amount}; give that to go on, or import the table again"
   CommandResult { exit_code: 2, stderr: "cholesky: {message}\n" }
 }
 
@@ -129,16 +129,21 @@ test "a file in the first format takes an amount, and stays in that format" with
   })
 }
 
-test "a file repeats its answer for its own amount or none, and refuses any other" with scenarios {
+test "a file repeats its answer for its own amount, and refuses any other" with scenarios {
   table: Str = each(short_table, "1,1\n1,1", "1,2\n2,1")
-  (first, own, other): (Str, Str, Str) =
-    each(("--ridge 2.5e-1", "0.25", "0.5"), ("--ridge 0.25", "0.25", "0"), ("", "0", "0.25"))
+  (first, own, other): (Str, Str, Str) = each(
+    ("--ridge 2.5e-1", "0.25", "--ridge 0.5"),
+    ("--ridge 0.25", "0.25", "--ridge 0"),
+    ("--ridge 0.25", "0.25", ""),
+    ("", "0", "--ridge 0.25"),
+  )
   with_tool(() => {
     import_table("m", table, 1)
     answer = run_command("factor m {first}")
     before = bytes_of("m")
-    expect run_command("factor m --ridge {other} --memory 1") == begun_with(own)
-    expect run_command("factor m --ridge {own}") == answer and run_command("factor m") == answer
+    expect run_command("factor m {other} --memory 1") == begun_with(own)
+    expect run_command("factor m --ridge {own}") == answer
+    expect run_command("factor m {first}") == answer
     expect bytes_of("m") == before
   })
 }

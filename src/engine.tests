@@ -1,6 +1,6 @@
 import system { FakeDisk }
 import ./new_file
-import ./ridge { Ridge }
+import ./ridge { Ridge, no_ridge }
 import ./textbook { Matrix }
 import ./tiles { Shape }
 
@@ -17,7 +17,7 @@ fn create(path: Path, matrix: Matrix, side: Side) {
   new_file.create(path, shape, row => copy matrix[row][..row + 1])
 }
 
-fn run(path: Path, room: Capacity, ridge: Ridge? = none) -> Run {
+fn run(path: Path, room: Capacity, ridge: Ridge = no_ridge) -> Run {
   var events = List<Event>()
   outcome = factor(store.open_to_edit(path, ridge), room, event => events.push(event))
   Run { outcome, events }
@@ -57,7 +57,7 @@ test "with a ridge, the factor times its mirror image gives the matrix plus that
   series = textbook.noise(rows, 2, seed)
   matrix = textbook.times_mirror_image(series, series)
   create("m", matrix, side)
-  expect run("m", room, Ridge.read("1e-8")).outcome == :factored
+  expect run("m", room, Ridge { bits: F64(1e-8).bits() }).outcome == :factored
 
   (lower, sums) = (stored_matrix("m"), textbook.plus_diagonal(matrix, 1e-8))
   expect textbook.cholesky(sums) == :factor(lower)

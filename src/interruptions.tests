@@ -150,7 +150,7 @@ test "a run that's resumed with another amount, or none, never mixes them" with 
       times_begun += Int(is_begun)
       before = read_file_bytes("m")
       resumed = run_command("factor m {second}")
-      if is_begun and second != "" {
+      if is_begun {
         expect resumed.exit_code == 2 and read_file_bytes("m") == before
         expect run_command("factor m {first}").exit_code == 0
       } else {

@@ -52,7 +52,7 @@ const default_memory = Memory { bytes: 64 << 20 }
 
 data Factor {
   memory: Memory = default_memory,  // the memory allowance, such as 500K, 64M or 2G
-  ridge: Ridge? = none,  // add this amount, such as 1e-8, to each cell on the diagonal
+  ridge: Ridge = no_ridge,  // add this amount, such as 1e-8, to each cell on the diagonal
   trace: Bool,  // print each operation, and each tile that's read, saved or dropped
 }
 
@@ -132,17 +132,14 @@ fn run_factor(matrix: Path, options: Factor) -> u8 {
   }
 
   claim if succeeds { (result == 0) == (engine.factor returned :factored) }
-  claim if succeeds and result == 0 {
-    any store.open_to_edit(_) returned opened { store.has_read_factor(opened.header) }
-  }
 
   // The work is done, and the file is checked, with the amount on this command line, whatever
   // earlier runs have left.
-  claim before engine.factor(opened, _, _) { opened.header.ridge == (options.ridge else no_ridge) }
+  claim before engine.factor(opened, _, _) { opened.header.ridge == options.ridge }
 
   claim if succeeds and result == 0 {
     any store.open_to_edit(_) returned opened {
-      opened.header.ridge == (options.ridge else no_ridge) and store.has_read_factor(opened.header)
+      opened.header.ridge == options.ridge and store.has_read_factor(opened.header)
     }
   }
 

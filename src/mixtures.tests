@@ -111,7 +111,7 @@ test "tiles that are put back as they were imported get the file's amount again"
     factored = bytes_of("a")
     at = each(1, 2, 3) * page
     write_over("a", at, imported[at..][..page])
-    expect run_command("factor a").exit_code == 0 and bytes_of("a") == factored
+    expect run_command("factor a --ridge 1").exit_code == 0 and bytes_of("a") == factored
   })
 }
 

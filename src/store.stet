@@ -30,7 +30,7 @@ pub data OtherRidge { begun_with: Ridge }
 
 pub OtherRidge is Shown {
   fn text(self) -> LogLine {
-    "factoring began with --ridge {@begun_with}; for another amount, import the table again"
+    "factoring began with --ridge {@begun_with}; give that to go on, or import the table again"
   }
 }
 
@@ -47,8 +47,7 @@ pub fn open_to_read(path: Path) -> Store {
 }
 
 // Takes the file for this process alone, and undoes a batch that an earlier run didn't complete.
-// If no ridge is asked for, the work goes on with the one that it has.
-pub fn open_to_edit(path: Path, asked: Ridge? = none) -> Store {
+pub fn open_to_edit(path: Path, ridge: Ridge = no_ridge) -> Store {
   claim never uses files except [files.read, io.open_to_write, io.File.lock, Store.roll_back]
   claim before io.open_to_write(_, create: may_create) { not may_create }
   claim if succeeds { Store.roll_back returned _ }
@@ -58,40 +57,31 @@ pub fn open_to_edit(path: Path, asked: Ridge? = none) -> Store {
   }
 
   // Nothing is changed until the ridge has been accepted.
-  claim before Store.roll_back(_) { Store.choose_ridge returned _ }
-  claim if succeeds {
-    last Store.choose_ridge returned chosen and result.header.ridge == chosen
-  }
-
-  claim if succeeds and asked is some(ridge) { result.header.ridge == ridge }
+  claim before Store.roll_back(_) { Store.check_ridge(asked: ridge) returned _ }
+  claim if succeeds { result.header.ridge == ridge }
 
   file = io.open_to_write(path, create: false)
   file.lock(wait: 0s)
   store = Store.of(file)
-  ridge = store.choose_ridge(asked)
+  store.check_ridge(ridge)
   store.roll_back()
   store.with_ridge(ridge)
 }
 
 // The stamps decide whether work has begun, since the labels may show a batch that will be undone.
-fn Store.choose_ridge(self, asked: Ridge?) -> Ridge {
-  claim if succeeds and asked is some(ridge) { result == ridge }
-
-  // A file's ridge only changes if no tile has been worked on, and only to the one that's asked
-  // for.
-  claim if succeeds and result != @header.ridge {
-    result == (asked else no_ridge)
-      and any Store.progress(_) returned found {
-        every tile: Tile {
-          if found.stamps.has(tile) { found.stamps.at(tile) == :updated(0) }
-        }
+fn Store.check_ridge(self, asked: Ridge) {
+  // A file's ridge only changes if no tile has been worked on.
+  claim if succeeds and asked != @header.ridge {
+    any Store.progress(_) returned found {
+      every tile: Tile {
+        if found.stamps.has(tile) { found.stamps.at(tile) == :updated(0) }
       }
+    }
   }
 
-  wanted = asked else no_ridge
-  if wanted == @header.ridge or @progress().is_untouched() { return wanted }
-  if asked is not none { fail OtherRidge { begun_with: @header.ridge } }
-  @header.ridge
+  if asked != @header.ridge and not @progress().is_untouched() {
+    fail OtherRidge { begun_with: @header.ridge }
+  }
 }
 
 fn Store.of(take file: io.File) -> Store {

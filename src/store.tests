@@ -94,7 +94,7 @@ test "a file that's been worked on keeps its ridge, and refuses another before i
   expect open_to_edit("m", each(no_ridge, Ridge { bits: 1 })) fails OtherRidge { begun_with }
     and begun_with == quarter
   expect Fs.files["m"] == before
-  expect open_to_edit("m", each(none, quarter)).header.ridge == quarter
+  expect open_to_edit("m", quarter).header.ridge == quarter
 }
 
 test "a file whose first batch is undone takes any ridge" {
@@ -102,8 +102,8 @@ test "a file whose first batch is undone takes any ridge" {
   imported = copy Fs.files["m"]
   Fs.files["m"].extend(imported[2 * 4096..][..4096])
   plant(1, below, each(no_ridge, quarter))
-  asked: Ridge? = each(none, no_ridge, quarter, Ridge { bits: 1 })
-  expect open_to_edit("m", asked).header.ridge == (asked else no_ridge)
+  asked = each(no_ridge, quarter, Ridge { bits: 1 })
+  expect open_to_edit("m", asked).header.ridge == asked
   expect Fs.files["m"] == imported
 }
 

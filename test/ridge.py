@@ -62,5 +62,6 @@ assert digest_of_export("undisturbed") == digest_of_export("sums")
 
 kill_after_a_save("killed", "--ridge", AMOUNT)
 assert factor("killed", "--ridge", "1e-7") == 2
-assert factor("killed") == 0
+assert factor("killed") == 2
+assert factor("killed", "--ridge", AMOUNT) == 0
 assert filecmp.cmp("undisturbed", "killed", shallow=False)
