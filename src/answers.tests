@@ -43,6 +43,23 @@ test "the table is solved against each vector" with scenarios {
   })
 }
 
+const risk_listed_twice = "1,0.3,0.3\n0.3,1,1\n0.3,1,1\n"
+
+fn nearly_singular_at(row: Int) -> CommandResult {
+  failed(2, "nearly singular at row {row}; import the table again, and factor it with --ridge")
+}
+
+test "a table that lists a risk twice isn't solved, but serves the other commands" with scenarios {
+  with_tool(() => {
+    make_factor("s.chol", risk_listed_twice, each(1, 2, 3))
+    expect run_command("solve s.chol -", input: "0,1,0\n") == nearly_singular_at(3)
+    expect run_command("multiply s.chol -", input: "1,0,0\n")
+      == CommandResult { stdout: "1,0.3,0.3\n" }
+    expect run_command("status s.chol") == CommandResult { stdout: "factored\n" }
+    expect run_command("export s.chol").exit_code == 0
+  })
+}
+
 test "every answer before the first bad vector is printed, and none after" with scenarios {
   with_tool(() => {
     make_factor("t.chol", small_table)
