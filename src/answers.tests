@@ -146,6 +146,10 @@ const awkward = [0.0, 1.0, -1.0, 0.1, -0.0, 3.0, 1e-170, 5e-324, 1e160, -1e308]
 
 // What a command should make of these vectors, one at a time.
 fn expected(question: Question, lower: Matrix, vectors: Matrix) -> CommandResult {
+  if question is :solve and textbook.first_nearly_singular_row(lower) is some(row) {
+    return nearly_singular_at(row + 1)
+  }
+
   var stdout = ""
   for at, vector in vectors {
     answer = match question {
@@ -181,6 +185,58 @@ test "any vectors get the textbook's digits, whatever the tiles and the allowanc
     make_factor("m", textbook.csv(matrix), side)
     expect run_command("{question.name} m - --memory {memory}", input: textbook.csv(vectors))
       == expected(question, lower, vectors)
+  })
+}
+
+type Steep = Int where 0 <= it < steep.size
+
+// With a diagonal of 1 or 2, these fall on both sides of the limit, and on it. They're small enough
+// that a table is made from them, and factored again, with no rounding.
+const steep = [0.0, 1.0, 999_999.0, 1e6, -1e6, 1_000_001.0, -1_000_001.0, -2e6, 2_000_001.0]
+
+test "just solve is refused, at the first nearly singular row, wherever its large cell is" (
+  question: Question,
+  rows: Rows,
+  side: Rows,
+  cells: [[Steep; 6]; 6],
+  is_table_tiny: Bool,
+) with scenarios {
+  scale = if is_table_tiny { F64(2).powi(-200) } else { 1.0 }
+  lower = List.filled_by(rows, i => List.filled_by(rows, j => {
+    scale * if j < i { steep[cells[i][j]] } else if j == i { F64(1 + cells[i][i] % 2) } else { 0.0 }
+  }))
+
+  vectors = textbook.noise(2, rows, 1)
+  with_tool(() => {
+    make_factor("m", textbook.csv(textbook.times_mirror_image(lower, lower)), side)
+    expect run_command("{question.name} m -", input: textbook.csv(vectors))
+      == expected(question, lower, vectors)
+  })
+}
+
+// This doesn't look at the rule. Its tables are fixed, since a singular one can occasionally pass.
+test "a risk that's listed twice never gets a solution, until there's an amount" with scenarios {
+  with_tool(() => {
+    var times_factored = 0
+    for seed in 0..20 {
+      risks = textbook.correlations(8, u64(seed))
+      var listed = List.filled_by(8, risk => risk)
+      listed.insert(seed % 9, seed % 8)
+      table = textbook.csv(listed.map(i => listed.map(j => risks[i][j])))
+      for path in ["plain{seed}", "ridged{seed}"] {
+        expect run_command("import - {path} --tile 4", input: table).exit_code == 0
+      }
+
+      input = "1,2,3,4,5,6,7,8,9\n"
+      times_factored += Int(run_command("factor plain{seed}").exit_code == 0)
+      refusal = run_command("solve plain{seed} -", input: input)
+      expect refusal.exit_code != 0 and refusal.stdout == ""
+
+      expect run_command("factor ridged{seed} --ridge 1e-8").exit_code == 0
+      expect run_command("solve ridged{seed} -", input: input).exit_code == 0
+    }
+
+    expect times_factored >= 5
   })
 }
 

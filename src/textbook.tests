@@ -34,6 +34,14 @@ pub fn multiply(lower: Matrix, vector: [F64]) -> List<F64> {
   })
 }
 
+pub fn first_nearly_singular_row(lower: Matrix) -> Int? {
+  for i, row in lower {
+    if row.any(cell => cell.abs() > 1_000_000.0 * row[i]) { return i }
+  }
+
+  none
+}
+
 // Substitutes forward, and then back.
 pub fn solve(lower: Matrix, vector: [F64]) -> List<F64> {
   var x = copy vector
