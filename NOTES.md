@@ -83,6 +83,9 @@ None.
 - `multiply` and `solve` only read. They change no file and make none, and can share one.
 - They refuse, in this order: a file that can't be opened, an allowance that's too small, a file
   that's unfinished or impossible (as `export` does), and a CSV that can't be opened.
+- `solve` looks for a nearly singular row once it has read its first batch of vectors, and then
+  reads no more of them. Those refusals, damage and a CSV that has failed by then outrank it. A bad
+  vector, or none, doesn't.
 - Vectors are spelled as rows are for `import`. No line or number is too long for the allowance.
 - Each answer is one line, in the input's order. A zero is `0`, never `-0`.
 - Answers wait until the allowance is full of vectors, or the input ends. With 10,000 rows and the

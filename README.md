@@ -48,9 +48,9 @@ diagonal is the usual cure. Without one, this table would be impossible at row 2
 | `solve MATRIX CSV` | Prints, for each vector b, the x for which the table that was factored, times x, gives b. Its input and `--memory` are those of `multiply`. |
 
 The exit code is 0 for success, 1 if the matrix has no factor, 2 for a bad option, table or
-vector, or a factor that's used before it's finished, 3 if a file is missing, busy or can't be read
-or written, and 4 if it's damaged. It's 101 if a message or a trace can't be printed, or the program
-finds a fault of its own.
+vector, or a factor that's unfinished or too nearly singular to solve with, 3 if a file is missing,
+busy or can't be read or written, and 4 if it's damaged. It's 101 if a message or a trace can't be
+printed, or the program finds a fault of its own.
 
 A vector's answer has the same digits whatever the tile size, the allowance, the cores and the other
 vectors. As many vectors as fit in the allowance share a reading of the file (two for `solve`), so
@@ -60,6 +60,11 @@ having printed every answer before it.
 
 A row is impossible when its pivot, as computed, isn't above zero. There's no tolerance, so a
 singular table, such as one that lists a variable twice, may get either answer.
+
+A row of the factor is *nearly singular* if any of its cells, ignoring sign, is more than a million
+times its diagonal cell. `solve` then prints no answer, names the first such row and exits with 2.
+Import the table again, and factor it with `--ridge`. The other commands take such a factor as it
+is. **A singular table can occasionally pass this rule,** and its solutions then mean nothing.
 
 The amount for `--ridge` is written as a cell is, and must be finite, and zero or more. The results
 have the same digits as if the sums had been imported, and a row whose sum overflows is impossible.
@@ -170,6 +175,7 @@ undoes an interrupted batch of writes, from the undo log.
   had at the start.
 - Answers are printed only after every tile has been read for their batch of vectors, and the header
   has been found unchanged. Each number in them is finite.
+- A row is only called nearly singular after the same checks of the tiles and the header.
 
 ### Where the proofs stop
 - They rule out wrong steps, but not a needless refusal or a panic. That a good file, allowance or
@@ -196,6 +202,7 @@ undoes an interrupted batch of writes, from the undo log.
   in order, also when the file is harmed during the run.
 - How often those two commands read the file. Their speed was measured by hand.
 - Finding the first impossible row, also in singular tables and ones that overflow.
+- Finding the first nearly singular row, and that `solve` then prints nothing.
 - That `--ridge` gives the digits of a table that was imported with the sums, also after kills and
   power cuts, and that no amount, or 0, gives the same bytes as before there was the option.
 - Recovery as a whole. The bytes are the same after simulated kills, power cuts, torn or garbled

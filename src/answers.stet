@@ -1,6 +1,7 @@
 // Prints an answer for each vector. As many as fit in memory share a reading of the factor.
 import io
 import ./csv_vectors { BadVector, Vectors }
+import ./singular { NearlySingular }
 import ./store { Damaged, FactorFile }
 import ./sweeps { Vector }
 
@@ -12,7 +13,7 @@ pub fn answer_all(
   take input: io.Reader,
   batch_size: Size,
   print: fn([u8]) fails io.Error,
-) fails io.Error | Damaged | BadVector {
+) fails io.Error | Damaged | BadVector | NearlySingular {
   require batch_size >= 1
 
   claim before answer_batch(_, _, batch, _, _) { batch.size <= batch_size }
@@ -22,7 +23,11 @@ pub fn answer_all(
     var batch = List<Vector>()
     read_batch(edit vectors, edit batch, batch_size) catch failure {
       // One of the vectors before the fault may overflow, and then that's the first bad one.
-      answer_batch(question, file, edit batch, answered, print)
+      answer_batch(question, file, edit batch, answered, print) catch NearlySingular(refusal) {
+        // This outranks a bad vector, but not a CSV that can't be read.
+        if failure is BadVector(_) { fail refusal }
+      }
+
       fail failure
     }
 
@@ -43,7 +48,7 @@ fn answer_batch(
   edit batch: [Vector],
   answered: Int,
   print: fn([u8]) fails io.Error,
-) fails io.Error | Damaged | BadVector {
+) fails io.Error | Damaged | BadVector | NearlySingular {
   // Nothing is printed until this batch has had a whole reading of the factor, and of the header.
   claim before print_answer(_, _) { file.was_read() and store.Store.check_header returned _ }
   claim before print_answer(answer, _) {

@@ -60,6 +60,24 @@ test "a table that lists a risk twice isn't solved, but serves the other command
   })
 }
 
+test "a nearly singular row outranks a bad vector or none, and no other refusal" with scenarios {
+  with_tool(() => {
+    make_factor("m", "1,0.3,0.3,0\n0.3,1,1,0\n0.3,1,1,0\n0,0,0,1\n", 1)
+    for input in ["", "x\n", "0,0,0,0\n1,2\n", "0,1e308,0,0\n"] {
+      expect run_command("solve m -", input: input) == nearly_singular_at(3)
+    }
+
+    expect run_command("solve m - --memory 1") == failed(2, "this file needs --memory 12K or more")
+    expect run_command("solve m absent") == failed(3, `"absent": no such file or folder`)
+    expect run_command("solve m .").exit_code == 3
+
+    var bytes = bytes_of("m")
+    bytes[10 * 4096] ^= 1
+    write_file("m", bytes)
+    expect run_command("solve m -", input: "0,1,0,0\n") == failed(4, "tile (4,4) is damaged")
+  })
+}
+
 test "every answer before the first bad vector is printed, and none after" with scenarios {
   with_tool(() => {
     make_factor("t.chol", small_table)

@@ -13,6 +13,7 @@ import ./layout
 import ./new_file
 import ./progress { Outcome }
 import ./ridge { Ridge, no_ridge }
+import ./singular { NearlySingular }
 import ./store { Damaged, FactorFile, OtherRidge, Store }
 import ./tiles { Length }
 
@@ -225,6 +226,7 @@ fn main() -> u8 {
     match failure {
       BadTable(problem) => io.report(exit_refused, "cholesky: {problem}")
       BadVector(problem) => io.report(exit_refused, "cholesky: {problem}")
+      NearlySingular(problem) => io.report(exit_refused, "cholesky: {problem}")
       OtherRidge(problem) => io.report(exit_refused, "cholesky: {problem}")
       io.Error(problem) => io.report(exit_file_error, "cholesky: {problem}")
       Damaged(problem) => io.report(exit_damaged, "cholesky: {problem}")

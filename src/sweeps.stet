@@ -3,6 +3,7 @@
 // Each number of an answer takes its products one at a time, in an order that's fixed by their
 // places in the matrix (see kernels.stet). So neither the tiles nor the other vectors affect it.
 import ./kernels
+import ./singular { NearlySingular, Search }
 import ./store { FactorFile }
 import ./tiles { Index, Length, Tile }
 
@@ -66,13 +67,23 @@ pub fn multiply(file: FactorFile, edit vectors: [Vector]) {
 pub fn solve(file: FactorFile, edit vectors: [Vector]) {
   claim if succeeds { file.was_read() }
 
-  substitute(file, edit vectors, is_upward: false)
-  substitute(file, edit vectors, is_upward: true)
+  // Damage outranks a nearly singular row, even if it's further down.
+  claim if fails NearlySingular(_) { file.was_read() and store.Store.check_header returned _ }
+
+  var search = Search(file.shape.side)
+  substitute(file, edit vectors, is_upward: false, (tile, numbers) => search.add(tile, numbers))
+  if search.found is some(refusal) {
+    file.check_header()
+    fail refusal
+  }
+
+  substitute(file, edit vectors, is_upward: true, (_, _) => {})
 }
 
 // Going down undoes the factor, and going up undoes its mirror image. With its rows and columns in
-// reverse order, that is lower triangular too, so the same kernels do both.
-fn substitute(file: FactorFile, edit vectors: [Vector], is_upward: Bool) {
+// reverse order, that is lower triangular too, so the same kernels do both. `visit` is shown each
+// tile as it's used.
+fn substitute(file: FactorFile, edit vectors: [Vector], is_upward: Bool, visit: fn(Tile, [F64])) {
   claim if succeeds and not is_upward { file.was_read() }
 
   (side, last) = (file.shape.side, file.shape.tiles_per_side() - 1)
@@ -95,11 +106,14 @@ fn substitute(file: FactorFile, edit vectors: [Vector], is_upward: Bool) {
       source.load(vectors, column)
       if is_upward { source.numbers.reverse() }
 
-      tile = tile_to_undo(file, Tile { row: max(row, column), column: min(row, column) }, is_upward)
-      kernels.subtract_product(edit target.numbers, source.numbers, tile, side)
+      tile = Tile { row: max(row, column), column: min(row, column) }
+      numbers = tile_to_undo(file, tile, is_upward)
+      visit(tile, numbers)
+      kernels.subtract_product(edit target.numbers, source.numbers, numbers, side)
     }
 
     diagonal = tile_to_undo(file, Tile { row, column: row }, is_upward)
+    visit(Tile { row, column: row }, diagonal)
     kernels.solve(edit target.numbers, diagonal, side)
     if is_upward { target.numbers.reverse() }
     target.store(edit vectors, row)
