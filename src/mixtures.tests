@@ -326,3 +326,16 @@ test "whatever is copied over a run, each answer is one table's, or the file is 
     expect is_damaged(second) or (answers.has(second) and exports.has(run_command("export a")))
   })
 }
+
+test "a file with another joined to its end is damaged" with scenarios {
+  with_tool(() => {
+    // These tiles take two pages, so the second file's labels aren't where an undo log's would be.
+    import_table("a", textbook.csv(textbook.correlations(23, 1)), 23)
+    import_table("b", textbook.csv(textbook.correlations(23, 2)), 23)
+    expect run_command("factor a").exit_code == 0
+    both = bytes_of("a") + bytes_of("b")
+    write_file("both", both)
+    expect is_damaged(run_command("factor both --memory 1")) and bytes_of("both") == both
+    expect_damaged("both")
+  })
+}
