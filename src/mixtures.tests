@@ -138,13 +138,18 @@ fn import_different(path: Str, take matrix: textbook.Matrix, difference: Differe
 }
 
 // With this allowance, tiles are saved between their updates.
-fn factor(path: Str) -> CommandResult { run_command("factor {path} --memory 12K") }
+const tight_memory = "12K"
 
-fn advance(path: Str, stage: Stage) {
+fn factor(path: Str, memory: Str = tight_memory) -> CommandResult {
+  run_command("factor {path} --memory {memory}")
+}
+
+fn advance(path: Str, stage: Stage, memory: Str = tight_memory) {
   match stage {
     :imported => {}
-    :killed(at) => _ = sim.pause_at_file_operation(1 + Int(at), 1m, () => factor(path), _ => kill())
-    :ended => _ = factor(path)
+    :killed(at) =>
+      _ = sim.pause_at_file_operation(1 + Int(at), 1m, () => factor(path, memory), _ => kill())
+    :ended => _ = factor(path, memory)
   }
 }
 
@@ -336,6 +341,29 @@ test "a file with another joined to its end is damaged" with scenarios {
     both = bytes_of("a") + bytes_of("b")
     write_file("both", both)
     expect is_damaged(run_command("factor both --memory 1")) and bytes_of("both") == both
+    expect_damaged("both")
+  })
+}
+
+// A matrix file as a run may leave it. A crash can end its undo log at any byte.
+data Leftover { seed: Seed, has_large_tiles: Bool, stage: Stage, bytes_of_log: LogSize }
+type Seed = Int where 0 <= it <= 1
+type LogSize = Int where 0 <= it <= 2 * page
+
+fn leftover_bytes(path: Str, leftover: Leftover) -> List<u8> {
+  (rows, side) = if leftover.has_large_tiles { (24, 23) } else { (2, 1) }
+  import_table(path, textbook.csv(textbook.correlations(rows, u64(leftover.seed))), side)
+  advance(path, leftover.stage, "1M")
+  bytes_of(path) + copy bytes_of(path)[page..][..leftover.bytes_of_log]
+}
+
+test "any file that's joined to any other is damaged, whatever runs have left of each" (
+  first: Leftover,
+  second: Leftover?,
+) with scenarios {
+  with_tool(() => {
+    joined = if second is some(other) { leftover_bytes("b", other) } else { old_files.imported() }
+    write_file("both", leftover_bytes("a", first) + joined)
     expect_damaged("both")
   })
 }

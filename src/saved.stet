@@ -110,6 +110,37 @@ pub spec fn is_one_table(header: Header, contents: [u8]) -> Bool {
   }
 }
 
+pub spec fn page_at(contents: [u8], offset: Int) -> [u8] {
+  end = offset + layout.page_size
+  if 0 <= offset and end <= contents.size { contents[offset..end] } else { [] }
+}
+
+// A table's numbers can spell anything, even a header. So this says whether the page's worth of
+// bytes at this place in the undo log is within a tile's copy. Either that's intact, or it's torn,
+// and then the tile still has the same bytes.
+pub spec fn is_within_copy(header: Header, contents: [u8], offset: Int) -> Bool {
+  (shape, size) = (header.shape, layout.record_size(header.shape))
+  slot = (offset - layout.undo_offset(shape)) / size
+  start = (offset - layout.undo_offset(shape)) % size
+  start + layout.page_size <= size
+    and ((any tile: Tile { is_intact(header, in_log(shape, contents, slot), tile) })
+      or any position in 0..shape.tile_count() {
+        page_at(contents, layout.page_size + position * size + start) == page_at(contents, offset)
+      })
+}
+
+// Whether another matrix file begins at this byte.
+pub spec fn is_joined_at(header: Header, contents: [u8], offset: Int) -> Bool {
+  layout.decode_header(page_at(contents, offset)) is not none
+    and not is_within_copy(header, contents, offset)
+}
+
+pub spec fn is_one_file(header: Header, contents: [u8]) -> Bool {
+  every offset in layout.undo_offset(header.shape)..contents.size {
+    not is_joined_at(header, contents, offset)
+  }
+}
+
 // Returns the ridge on the record that has this many before it, if it's been worked on.
 pub spec fn ridge_at(shape: Shape, contents: [u8], position: Int) -> Ridge? {
   record = record_at(shape, contents, layout.page_size + position * layout.record_size(shape))

@@ -93,6 +93,13 @@ fn Store.of(take file: io.File) -> Store {
     }
   }
 
+  // So what a recovery cuts off is never another matrix file.
+  claim every contents: List<u8> {
+    if succeeds and io.holds(result.file.name, contents) {
+      saved.is_one_file(result.header, contents)
+    }
+  }
+
   // Reading a pipe could wait forever, and so could reading a terminal, which has no size.
   if file.stat().kind is :pipe { fail file.error(:not_file) }
   if file.size() < layout.page_size { fail Damaged.bad_header }
