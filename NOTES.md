@@ -26,6 +26,7 @@ None.
 14. No answer comes from work that was done with two amounts, or with another than the one I gave. When
     `factor` says `factored`, the factor has exactly the amount on that command line, or none,
     whenever earlier runs were killed.
+15. `factor` never cuts another matrix file off the end of mine. README.md gives the limits.
 
 ## Other rules
 - Rows, columns and tiles count from 1 in everything that's printed.

@@ -81,6 +81,12 @@ table, so two tables pass for one about once in 2^64 pairs (18 billion billion).
 partly another's passes its 32-bit checksum about once in four billion times. A file that holds work
 done with two amounts is damaged too.
 
+A file with another matrix file joined to its end, as by `cat a b`, is damaged, and every command
+leaves it as it is. The other file is known by its header, which is its first 4,096 bytes. **Added
+bytes that have no intact header can't be told from a write that a crash tore,** so `factor` cuts
+them off, and the other commands ignore them. That also goes for a header that one of the table's
+own tiles spells out, byte for byte and in the same place.
+
 Files from before tiles had that hash, which begin with `CHOLESK1`, still work with every
 command. A mixture of two of those can't be detected, so import their tables again if you still have
 them. `multiply` and `solve` do notice one that comes about while they run.
@@ -155,6 +161,7 @@ undoes an interrupted batch of writes, from the undo log.
 - Each tile that's worked on, saved, put back or exported has the id in the file's header.
 - A file isn't opened, or recovered, if an undamaged label in it has another id, even in the undo
   log.
+- Nor is it if an intact header begins at any byte after its tiles, except within a tile's copy.
 - Just before a rollback puts a copy back, it checks that the header hasn't changed.
 - A tile only comes into memory with the stamp that the run expects.
 

@@ -45,6 +45,23 @@ pub fn signature(table_id: TableId) -> Str {
   if table_id == no_table_id { "CHOLESK1" } else { "CHOLESK2" }
 }
 
+pub const signature_start = "CHOLESK"
+
+pub spec fn is_signed_at(bytes: [u8], at: Int) -> Bool {
+  0 <= at <= bytes.size - signature_start.size
+    and every k in 0..signature_start.size { bytes[at + k] == signature_start[k] }
+}
+
+// Returns the first place where a header could begin. Near the end, one always could.
+pub fn skip_to_signature(bytes: [u8]) -> Size {
+  require bytes.size >= signature_start.size
+
+  claim result <= bytes.size - signature_start.size + 1
+  claim every at in 0..result { not is_signed_at(bytes, at) }
+
+  bytes.find_bytes(signature_start) else (bytes.size - signature_start.size + 1)
+}
+
 // A line is one row of a tile.
 pub fn line_size(shape: Shape) -> Size { shape.side * number_size }
 
@@ -113,6 +130,8 @@ pub fn encode_header(header: Header) -> List<u8> {
 }
 
 pub fn decode_header(bytes: [u8]) -> Header? {
+  claim if result is not none { is_signed_at(bytes, 0) }
+
   if bytes.size != page_size { return none }
   if bytes.load_le32(page_size - 4) != checksum(bytes[..page_size - 4]) { return none }
   table_id = bytes.load_le64(16)

@@ -119,6 +119,8 @@ pub spec fn page_at(contents: [u8], offset: Int) -> [u8] {
 // bytes at this place in the undo log is within a tile's copy. Either that's intact, or it's torn,
 // and then the tile still has the same bytes.
 pub spec fn is_within_copy(header: Header, contents: [u8], offset: Int) -> Bool {
+  opaque
+
   (shape, size) = (header.shape, layout.record_size(header.shape))
   slot = (offset - layout.undo_offset(shape)) / size
   start = (offset - layout.undo_offset(shape)) % size

@@ -1,5 +1,5 @@
 // An open matrix file. Whatever is read from it is checked against its checksums.
-part factor_file, undo_log
+part factor_file, joined_files, undo_log
 
 import io
 import ./blocks { Block }
@@ -10,7 +10,7 @@ import ./ridge { Ridge, no_ridge }
 import ./saved
 import ./tiles { Shape, Tile, Triangle }
 
-pub type Damaged = bad_header | cut_short | bad_tile(Tile) | mixed | two_ridges | changed
+pub type Damaged = bad_header | cut_short | bad_tile(Tile) | mixed | joined | two_ridges | changed
 
 pub Damaged is Shown {
   fn text(self) -> LogLine {
@@ -19,6 +19,7 @@ pub Damaged is Shown {
       :cut_short => "the file has been cut short, so it's damaged"
       :bad_tile(tile) => "tile {tile} is damaged"
       :mixed => "the file is damaged: it holds parts of more than one table"
+      :joined => "the file is damaged: another matrix file is joined to its end"
       :two_ridges => "the file is damaged: its parts were factored with different --ridge amounts"
       :changed => "the file is damaged: another program changed it during this run"
     }
@@ -34,7 +35,12 @@ pub OtherRidge is Shown {
   }
 }
 
-pub type Store { file: io.File, pub readonly header: Header, pub readonly shape: Shape }
+pub type Store {
+  file: io.File,
+  size_when_opened: Size,
+  pub readonly header: Header,
+  pub readonly shape: Shape,
+}
   claim @shape == @header.shape
 
 // Readers may share a file, but they fail with `busy` while it's being factored.
@@ -106,10 +112,13 @@ fn Store.of(take file: io.File) -> Store {
 
   bytes = file.read_exact(0, layout.page_size) else fail Damaged.bad_header
   header = layout.decode_header(bytes) else fail Damaged.bad_header
-  if file.size() < layout.undo_offset(header.shape) { fail Damaged.cut_short }
-  store = Store { file, header, shape: header.shape }
-  ridge = store.check_labels()
-  store.with_ridge(ridge)
+  size_when_opened = file.size()
+  if size_when_opened < layout.undo_offset(header.shape) { fail Damaged.cut_short }
+  unchecked = Store { file, size_when_opened, header, shape: header.shape }
+  ridge = unchecked.check_labels()
+  store = unchecked.with_ridge(ridge)
+  store.check_nothing_is_joined()
+  store
 }
 
 fn Store.with_ridge(take self, ridge: Ridge) -> Store {

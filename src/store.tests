@@ -271,3 +271,38 @@ test "nobody else can open a file that's being edited" {
   _ = take editor
   expect open_to_read("m") succeeds
 }
+
+test "another file's header is found wherever it begins" {
+  create_sample()
+  log = "CHOLES".repeat(1000).first_bytes(each(0, 4080) + each(0..20))
+  Fs.files["m"].extend(log)
+  Fs.files["m"].extend(copy Fs.files["m"][..4096])
+  expect open_to_read("m") fails Damaged.joined
+}
+
+test "wherever the power fails, a tile whose numbers spell a header is recovered" {
+  wide = Shape { rows: 64, side: 32 }
+  spelled = layout.decode_numbers(layout.encode_header(Header { shape, table_id: 7 }))
+  new_file.create("m", wide, row => {
+    List.filled_by(row + 1, column => spelled[(32 * row + column) % spelled.size])
+  })
+
+  before = open_to_read("m").read_block(below)
+  after = Block(below, :finished, List.filled(32 * 32, 1.0))
+  Disk.garbles_torn_writes = true
+  Disk.power_loss_after = each(0..12)
+  open_to_edit("m").overwrite([after]) catch _ {}
+  Disk.restart(each(0..10))
+
+  recovered = open_to_edit("m").read_block(below)
+  expect recovered == before or recovered == after
+}
+
+test "added bytes that have no header are taken for a torn undo log" {
+  create_sample()
+  intact = copy Fs.files["m"]
+  added = each(List.filled(9000, u8(0)), List.filled(4097, u8(7)), copy intact[..4000])
+  Fs.files["m"].extend(added)
+  _ = open_to_edit("m")
+  expect Fs.files["m"] == intact
+}
