@@ -85,7 +85,8 @@ A file with another matrix file joined to its end, as by `cat a b`, is damaged, 
 leaves it as it is. The other file is known by its header, which is its first 4,096 bytes. **Added
 bytes that have no intact header can't be told from a write that a crash tore,** so `factor` cuts
 them off, and the other commands ignore them. That also goes for a header that one of the table's
-own tiles spells out, byte for byte and in the same place.
+own tiles spells out, byte for byte and in the same place. If bytes are added during a run, it stops
+before it would cut them off, unless they land just as it writes or cuts its undo log.
 
 Files from before tiles had that hash, which begin with `CHOLESK1`, still work with every
 command. A mixture of two of those can't be detected, so import their tables again if you still have
@@ -218,6 +219,7 @@ undoes an interrupted batch of writes, from the undo log.
 - That a flipped bit, in a file that's in any state, gives the right factor or an error.
 - That different tables get different ids, and the same table the same one.
 - That a copy over a running command gives one table's answer or exit code 4, and never a crash.
+- That a file isn't cut off if it's joined during a run, or to one that was cut short.
 - That files in the first format resume to the same bytes as before, and that pipes are refused.
 - Reading the options, importing, putting the lines of an export together, and several commands at
   once.

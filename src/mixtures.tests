@@ -367,3 +367,36 @@ test "any file that's joined to any other is damaged, whatever runs have left of
     expect_damaged("both")
   })
 }
+
+test "a file that's joined to one that was cut short isn't cut either" with scenarios {
+  with_tool(() => {
+    import_table("a", "4,2\n2,10")
+    import_table("b", "1,0.5\n0.5,1")
+    write_file("both", copy bytes_of("a")[..3 * page + 1] + bytes_of("b"))
+    expect_damaged("both")
+  })
+}
+
+test "a file that's joined during a run or a recovery isn't cut off" with scenarios {
+  is_interrupted = each(false, true)
+  with_tool(() => {
+    import_table("a", "4")
+    import_table("b", "9")
+    (imported, b) = (bytes_of("a"), bytes_of("b"))
+    expect run_command("factor a").exit_code == 0
+    a = if is_interrupted { bytes_of("a") + copy imported[page..] } else { imported }
+
+    var operation = 1, times_lost = 0
+    write_file("a", a)
+    while disturbed("factor a", operation, () => write_over("a", bytes_of("a").size, b))
+        is some(result) {
+      expect is_damaged(result) or result == CommandResult { stdout: "factored\n" }
+      times_lost += Int(not bytes_of("a").ends_with(b))
+      write_file("a", a)
+      operation += 1
+    }
+
+    // Nothing can stop a change that's already on its way: a mark, a copy to the log, or two cuts.
+    expect times_lost == if is_interrupted { 4 } else { 3 }
+  })
+}

@@ -70,6 +70,9 @@ pub fn open_to_edit(path: Path, ridge: Ridge = no_ridge) -> Store {
   file.lock(wait: 0s)
   store = Store.of(file)
   store.check_ridge(ridge)
+
+  // A file that was cut short and then joined to another only seems to have a log. Its stamps tell.
+  if store.size_when_opened > layout.undo_offset(store.shape) { _ = store.progress() }
   store.roll_back()
   store.with_ridge(ridge)
 }

@@ -94,7 +94,7 @@ pub fn Store.overwrite(self, blocks: [read Block]) {
   }
 
   // The log is kept until the new records are synced.
-  claim before Store.drop_undo_log(_) {
+  claim before Store.drop_undo_log(_, _) {
     after Store.write_in_place(_, _, _) returned _ { io.File.sync returned _ }
   }
 
@@ -130,7 +130,7 @@ pub fn Store.overwrite(self, blocks: [read Block]) {
 
   @file.sync()
 
-  @drop_undo_log()
+  @drop_undo_log(layout.undo_offset(@shape) + blocks.size * layout.record_size(@shape))
 }
 
 // A failed sync leaves bytes that read back, but that aren't on the disk. So a tile that reads the
@@ -164,7 +164,7 @@ fn Store.roll_back(self) {
 
   // The log is kept until each tile's place has the record that the tile resumes from. All that's
   // read after the first change is in the log or the header, which aren't changed.
-  claim before Store.drop_undo_log(_) {
+  claim before Store.drop_undo_log(_, _) {
     every contents: List<u8>, tile: Tile {
       if io.holds(@file.name, contents) and @shape.has(tile) {
         record = saved.record_of(@header, contents, tile)
@@ -174,7 +174,7 @@ fn Store.roll_back(self) {
   }
 
   // The log is kept until the old records are synced.
-  claim before Store.drop_undo_log(_) {
+  claim before Store.drop_undo_log(_, _) {
     after Store.write_in_place(_, _, _) returned _ { io.File.sync returned _ }
   }
 
@@ -186,8 +186,9 @@ fn Store.roll_back(self) {
   claim if succeeds { is_log_dropped() }
 
   slots = @undo_slots()
+  var end: Int = @size_when_opened
   if @has_overwritten_a_tile() {
-    @mark_rollback()
+    end = @mark_rollback()
     @file.sync()  // The run that wrote the log may have been killed before it could sync.
     for slot in 0..slots {
       invariant every contents: List<u8>, tile: Tile {
@@ -206,7 +207,7 @@ fn Store.roll_back(self) {
   }
 
   @file.sync()
-  @drop_undo_log()
+  @drop_undo_log(end)
 }
 
 // Whether a batch or a rollback that used the present log got as far as the tiles.
@@ -234,24 +235,36 @@ fn Store.has_overwritten_a_tile(self) -> Bool {
   false
 }
 
-fn Store.mark_rollback(self) {
+// Returns the file's new size.
+fn Store.mark_rollback(self) -> Int {
   claim if succeeds {
     any io.File.resize(_, size) returned _ { size % 2 == 1 }
   }
 
-  @file.resize(layout.marked_size(@file.size()))
+  marked = layout.marked_size(@size_when_opened)
+  @check_end(@size_when_opened)
+  @file.resize(marked)
+  marked
 }
 
 fn Store.copy_to_undo_log(self, tile: Tile, position: Size) {
   (_, record) = @read_record(tile)
-  @file.write_at(layout.undo_offset(@shape) + position * record.size, record)
+  end = layout.undo_offset(@shape) + position * record.size
+  @check_end(end)
+  @file.write_at(end, record)
 }
 
 fn Store.write_in_place(self, tile: Tile, record: [u8]) {
   @file.write_at(layout.record_offset(@shape, tile), record)
 }
 
-fn Store.drop_undo_log(self) {
+fn Store.drop_undo_log(self, end: Int) {
+  @check_end(end)
   @file.resize(layout.undo_offset(@shape))
   @file.sync()
+}
+
+// What another program adds to the file during a run mustn't be written over or cut off.
+fn Store.check_end(self, end: Int) {
+  if @file.size() != end { fail Damaged.changed }
 }
