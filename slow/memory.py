@@ -1,0 +1,39 @@
+#!/usr/bin/env python3
+"""Measures the built program's peak memory against its allowance. It needs GNU time.
+
+The figures depend on the machine, so run it by hand, in an empty folder, with PROGRAM set.
+"""
+import os
+import subprocess
+from subprocess import DEVNULL, PIPE
+
+PROGRAM = os.environ["PROGRAM"]
+KB_FOR_PROGRAM = 3 * 1024
+
+
+def make_factor(rows, side):
+    cells = [repr(0.99 ** abs(distance)) for distance in range(1 - rows, rows)]
+    table = "\n".join(",".join(cells[rows - 1 - row:][:rows]) for row in range(rows))
+    command = [PROGRAM, "import", "-", "m", "--tile", str(side)]
+    subprocess.run(command, input=table, text=True, stdout=DEVNULL, check=True)
+    subprocess.run([PROGRAM, "factor", "m", "--memory", "1G"], stdout=DEVNULL, check=True)
+
+
+def peak_kb(command, allowance_kb):
+    timed = ["time", "-f", "%M", PROGRAM, command, "m", "v.csv", "--memory", f"{allowance_kb}K"]
+    return int(subprocess.run(timed, stdout=DEVNULL, stderr=PIPE, check=True).stderr)
+
+
+def keeps_to(allowance_kb, rows, side, vectors):
+    make_factor(rows, side)
+    with open("v.csv", "w") as file:
+        file.writelines(["1," * (rows - 1) + "1\n"] * vectors)
+    over = max(peak_kb(command, allowance_kb) for command in ["multiply", "solve"]) - allowance_kb
+    print(f"{rows} rows, tile {side}, {vectors} vectors: {allowance_kb}K {over:+}K", flush=True)
+    os.remove("m")
+    os.remove("v.csv")
+    return over <= KB_FOR_PROGRAM
+
+
+cases = [(128 << 10, 50, 256, 1_000_000), (1 << 20, 1281, 32, 200_000)]
+assert all([keeps_to(*case) for case in cases])
