@@ -4,6 +4,7 @@
 The figures depend on the machine, so run it by hand, in an empty folder, with PROGRAM set.
 """
 import os
+import random
 import subprocess
 from subprocess import DEVNULL, PIPE
 
@@ -35,5 +36,16 @@ def keeps_to(allowance_kb, rows, side, vectors):
     return over <= KB_FOR_PROGRAM
 
 
+def drawn_case(chance):
+    """The allowance is from about the least that will do to 128M more, and is filled thrice."""
+    rows = round(2 ** chance.uniform(0, 11))
+    side = min(rows, max(1 + rows // 60, round(2 ** chance.uniform(0, 11))))
+    allowance_kb = (31 * side * side + 10 * rows) // 1024 + 128 + round(2 ** chance.uniform(0, 17))
+    spare_kb = allowance_kb - 30 * side * side // 1024
+    return allowance_kb, rows, side, 3 + 3 * spare_kb * 1024 // (8 * (rows + 2 * side) + 128)
+
+
+chance = random.Random(1)
 cases = [(128 << 10, 50, 256, 1_000_000), (1 << 20, 1281, 32, 200_000)]
+cases += [drawn_case(chance) for _ in range(150)]
 assert all([keeps_to(*case) for case in cases])
