@@ -111,7 +111,8 @@ The `--ridge` amount is added in each diagonal tile's first operation (src/block
 that's been worked on is saved with the amount beside its stamp.
 
 `multiply` and `solve` read a batch of vectors (src/csv_vectors.stet), change them in place as the
-tiles go by (src/sweeps.stet), and only then print them (src/answers.stet).
+tiles go by (src/sweeps.stet), and only then print them (src/answers.stet). Every batch reuses the
+same memory (src/batches.stet).
 
 ## What's proved
 A tile is saved as a *record*: its numbers, and a *label* with its place, its stamp, its table's id
@@ -225,4 +226,4 @@ undoes an interrupted batch of writes, from the undo log.
   once.
 - That an operation takes about as long among many tiles as among few, whatever the allowance.
 - That the estimate keeps the process within the allowance, plus about 3 MB for the program itself.
-  That was measured by hand.
+  That was measured by hand, for `multiply` and `solve` with slow/memory.py.

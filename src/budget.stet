@@ -47,14 +47,14 @@ pub fn capacity_for(shape: Shape, memory: Size) -> Capacity? {
   (memory - fixed_bytes(shape)) / bytes_per_held_tile(shape)
 }
 
-// A vector's place in a list that grows by doubling, and the rounding of a short one.
-const bytes_per_vector_entry = 128
+// A margin for short vectors, and for sharing out a batch among the cores.
+const spare_bytes_per_vector = 128
 
 // A sweep also has two strips, each with a tile's width of every vector.
 fn bytes_per_vector(shape: Shape) -> Int {
   allocated(shape.rows * layout.number_size)
     + 2 * allocated(layout.line_size(shape))
-    + bytes_per_vector_entry
+    + spare_bytes_per_vector
 }
 
 // Returns the memory that it takes to multiply or solve this many vectors at once.
