@@ -73,7 +73,9 @@ None.
   A file that's found mixed when it's opened is left as it is.
 - A run notices a change to its file when it next reads a changed part, and reads the header again
   before it answers. A write that it had already begun can still spoil the new copy, which is then
-  damaged. If the file is replaced by a rename, the run goes on with the one that it opened.
+  damaged.
+- If its file is removed, or replaced by a rename, `factor` says so and exits with 3, when it next
+  saves or before it answers. The other commands go on with the file that they opened.
 - A copy of the same table with another amount has the same header. So a run or a recovery that it
   lands on may go on writing to it for a while, which leaves it damaged.
 - A file in the first format stays in it. Versions that wrote that format refuse newer files.

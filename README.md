@@ -88,6 +88,10 @@ them off, and the other commands ignore them. That also goes for a header that o
 own tiles spells out, byte for byte and in the same place. If bytes are added during a run, it stops
 before it would cut them off, unless they land just as it writes or cuts its undo log.
 
+If the file is removed or replaced (as by `rm` or `mv`) while `factor` runs, the work is lost. It
+says so, exits with 3 and leaves the new file untouched. A file that's only moved, or that has
+another link, is still factored.
+
 Files from before tiles had that hash, which begin with `CHOLESK1`, still work with every
 command. A mixture of two of those can't be detected, so import their tables again if you still have
 them. `multiply` and `solve` do notice one that comes about while they run.
@@ -192,6 +196,7 @@ undoes an interrupted batch of writes, from the undo log.
 - Each proof is about one run, or one step of a recovery. That together they give the same bytes
   after any series of crashes is only tested. So is that a real crash leaves a file which meets the
   conditions above: the proofs see the writes and syncs that are asked for, and not the disk.
+  Syncs go through a second handle, and that it's on the same file is only tested.
 - The proofs about resuming and opening suppose that no program which ignores the lock changes the
   file meanwhile.
 - Those about numbers say that the same arithmetic is done, and not that it's right.
@@ -221,6 +226,7 @@ undoes an interrupted batch of writes, from the undo log.
 - That different tables get different ids, and the same table the same one.
 - That a copy over a running command gives one table's answer or exit code 4, and never a crash.
 - That a file isn't cut off if it's joined during a run, or to one that was cut short.
+- That a file that's removed, replaced or moved during a run gets the right answer.
 - That files in the first format resume to the same bytes as before, and that pipes are refused.
 - Reading the options, importing, putting the lines of an export together, and several commands at
   once.

@@ -143,7 +143,7 @@ test "a run that's resumed with another amount, or none, never mixes them" with 
 
     // These reach from before the first batch to after the second.
     var times_begun = 0
-    for operation in 25..70 {
+    for operation in 25..77 {
       write_file("m", imported)
       interrupt("factor m --memory 12K {first}", crash, operation)
       is_begun = not run_command("status m").stdout.starts_with("unfinished: 0 of")

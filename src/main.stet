@@ -12,6 +12,7 @@ import ./engine { Event }
 import ./layout
 import ./new_file
 import ./progress { Outcome }
+import ./removals { Removed }
 import ./ridge { Ridge, no_ridge }
 import ./singular { NearlySingular }
 import ./store { Damaged, FactorFile, OtherRidge, Store }
@@ -229,6 +230,7 @@ fn main() -> u8 {
       NearlySingular(problem) => io.report(exit_refused, "cholesky: {problem}")
       OtherRidge(problem) => io.report(exit_refused, "cholesky: {problem}")
       io.Error(problem) => io.report(exit_file_error, "cholesky: {problem}")
+      Removed(problem) => io.report(exit_file_error, "cholesky: {problem}")
       Damaged(problem) => io.report(exit_damaged, "cholesky: {problem}")
     }
   }

@@ -211,8 +211,9 @@ test "a run gives no answer for a file that has since become another table's" wi
     if command == "status a" { expect run_command("factor a").exit_code == answer }
     (a, b) = (bytes_of("a"), bytes_of("b"))
 
-    // The header is read in the fifth operation. Any copy that begins after that is noticed.
-    var operation = 6
+    // The header is read in the fifth operation, or three later by a run that opens the file twice.
+    // Any copy that begins after that is noticed.
+    var operation = if command == "factor a" { 9 } else { 6 }
     while disturbed(command, operation, () => write_over("a", 0, b[..pages * page]))
         is some(result) {
       expect is_damaged(result) and result.stdout == ""

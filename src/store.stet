@@ -6,6 +6,7 @@ import ./blocks { Block }
 import ./layout { Header, Label }
 import ./pieces { Piece }
 import ./progress { Outcome, Progress, Stamp }
+import ./removals { Removed }
 import ./ridge { Ridge, no_ridge }
 import ./saved
 import ./tiles { Shape, Tile, Triangle }
@@ -37,6 +38,7 @@ pub OtherRidge is Shown {
 
 pub type Store {
   file: io.File,
+  twin: io.File?,  // the same file, opened just to read, if it's being edited
   size_when_opened: Size,
   pub readonly header: Header,
   pub readonly shape: Shape,
@@ -67,8 +69,9 @@ pub fn open_to_edit(path: Path, ridge: Ridge = no_ridge) -> Store {
   claim if succeeds { result.header.ridge == ridge }
 
   file = io.open_to_write(path, create: false)
+  twin = removals.open_twin(file, path)
   file.lock(wait: 0s)
-  store = Store.of(file)
+  store = Store.of(file, twin)
   store.check_ridge(ridge)
 
   // A file that was cut short and then joined to another only seems to have a log. Its stamps tell.
@@ -93,7 +96,7 @@ fn Store.check_ridge(self, asked: Ridge) {
   }
 }
 
-fn Store.of(take file: io.File) -> Store {
+fn Store.of(take file: io.File, take twin: io.File? = none) -> Store {
   claim never uses files except [files.read]
   claim every contents: List<u8> {
     if succeeds and io.holds(result.file.name, contents) {
@@ -117,7 +120,7 @@ fn Store.of(take file: io.File) -> Store {
   header = layout.decode_header(bytes) else fail Damaged.bad_header
   size_when_opened = file.size()
   if size_when_opened < layout.undo_offset(header.shape) { fail Damaged.cut_short }
-  unchecked = Store { file, size_when_opened, header, shape: header.shape }
+  unchecked = Store { file, twin, size_when_opened, header, shape: header.shape }
   ridge = unchecked.check_labels()
   store = unchecked.with_ridge(ridge)
   store.check_nothing_is_joined()
@@ -173,6 +176,18 @@ fn Store.check_header(self) {
 
   page = @bytes_at(0, layout.page_size)
   if layout.decode_header(page) != @header.as_imported() { fail Damaged.changed }
+}
+
+fn Store.check_not_removed(self) {
+  if @twin is some(twin) { removals.check_has_name(twin) }
+}
+
+// A sync saves the whole file, whichever handle asks. But if the file has been removed, one through
+// the handle that writes makes the runtime print warnings that are meant for a programmer.
+fn Store.sync(self) {
+  handle = if @twin is some(twin) { twin } else { @file }
+  handle.sync() catch io.Error { reason: :missing, .. } { fail Removed {} }
+  @check_not_removed()
 }
 
 fn Store.bytes_at(self, offset: Int, size: Size) -> List<u8> {
@@ -349,6 +364,7 @@ pub fn Store.confirm(self, outcome: Outcome) {
     :unfinished(_, _) => {}
   }
 
+  @check_not_removed()
   @check_header()
 }
 

@@ -212,7 +212,10 @@ test "a log that was never synced is synced before a tile is put back from it" {
   expect open_to_edit("m").read_block(last).numbers == [33.0, 0.0, 0.0, 0.0]
 }
 
-fn with_failing_sync(syncs_that_work: Int, work: fn() fails io.Error | Damaged | OtherRidge) {
+fn with_failing_sync(
+  syncs_that_work: Int,
+  work: fn() fails io.Error | Damaged | OtherRidge | Removed,
+) {
   Disk.syncs_before_failure = syncs_that_work
   work() catch _ {}
   Disk.syncs_before_failure = none

@@ -119,7 +119,7 @@ pub fn Store.overwrite(self, blocks: [read Block]) {
     @copy_to_undo_log(block.tile, position)
   }
 
-  @file.sync()
+  @sync()
 
   for position, block in blocks {
     // The proof is found without this, but slowly.
@@ -128,7 +128,7 @@ pub fn Store.overwrite(self, blocks: [read Block]) {
     @write_in_place(block.tile, layout.encode_record(@header, block))
   }
 
-  @file.sync()
+  @sync()
 
   @drop_undo_log(layout.undo_offset(@shape) + blocks.size * layout.record_size(@shape))
 }
@@ -189,7 +189,7 @@ fn Store.roll_back(self) {
   var end: Int = @size_when_opened
   if @has_overwritten_a_tile() {
     end = @mark_rollback()
-    @file.sync()  // The run that wrote the log may have been killed before it could sync.
+    @sync()  // The run that wrote the log may have been killed before it could sync.
     for slot in 0..slots {
       invariant every contents: List<u8>, tile: Tile {
         if io.holds(@file.name, contents)
@@ -206,7 +206,7 @@ fn Store.roll_back(self) {
     }
   }
 
-  @file.sync()
+  @sync()
   @drop_undo_log(end)
 }
 
@@ -261,7 +261,7 @@ fn Store.write_in_place(self, tile: Tile, record: [u8]) {
 fn Store.drop_undo_log(self, end: Int) {
   @check_end(end)
   @file.resize(layout.undo_offset(@shape))
-  @file.sync()
+  @sync()
 }
 
 // What another program adds to the file during a run mustn't be written over or cut off.
