@@ -1,7 +1,8 @@
 # Notes
 
 ## Open questions
-None.
+1. Should a CSV that fails after its first batch of vectors outrank a nearly singular row? For now
+   it doesn't, since `solve` would have to read on through input that may never end.
 
 ## Rules that must always hold
 1. The factor times its mirror image is my matrix, plus any `--ridge` amount on its diagonal, to
