@@ -1,33 +1,27 @@
 # Notes
 
-## Open questions
-1. Should a CSV that fails after its first batch of vectors outrank a nearly singular row? For now
-   it doesn't, since `solve` would have to read on through input that may never end.
-
 ## Rules that must always hold
 1. The factor times its mirror image is my matrix, plus any `--ridge` amount on its diagonal, to
    within rounding. If there's no factor, I'm told the first row where it became impossible.
 2. Each tile gets every update that it needs exactly once, in a fixed order.
-3. However often a run is interrupted, the file ends with the same bytes as if it never had been.
+3. The same table, imported with the same options, always gives the same bytes. So does factoring it
+   with the same amount, however often that's interrupted.
 4. A tile is never overwritten until its old contents are safely on the disk.
 5. Of the operations that are ready, the engine runs one that needs the fewest tiles read from disk.
-6. The engine stays within my memory allowance, and never makes a second copy of my matrix.
-7. A damaged or half-factored file is never passed off as the factor.
-8. Every answer and every exported row comes from one table, or else I'm told that the file is
-   damaged. A recovery never puts one table's old contents back into another table's file. Files in
-   the first format lack this protection from each other.
-9. The same table, imported twice with the same options, gives the same bytes, and so does factoring
-   each, however often it's interrupted.
-10. A vector's answer is right to within rounding, and its digits depend only on the table and that
-    vector.
-11. No answer is ever printed that used a damaged or unfinished tile, or another table's. But two
-    files in the first format that were mixed before the command began can't be told apart (rule 8).
-12. `multiply` and `solve` stay within my memory allowance, however many vectors I give them.
-13. A file that's never given `--ridge` is factored to the same bytes as before there was one.
-14. No answer comes from work that was done with two amounts, or with another than the one I gave. When
-    `factor` says `factored`, the factor has exactly the amount on that command line, or none,
-    whenever earlier runs were killed.
-15. `factor` never cuts another matrix file off the end of mine. README.md gives the limits.
+6. `factor`, `multiply` and `solve` stay within my memory allowance, however many vectors I give
+   them. They never make a second copy of my matrix, except that a file of one tile doubles in size
+   while that tile is saved.
+7. Every answer and every exported row comes from the intact, finished tiles of one table. A file
+   that's damaged, half factored or mixed is never passed off as the factor: I'm told what's wrong.
+   Nor does a recovery put one table's old contents into another table's file. The exception is a
+   mixture of two files in the first format, which only `multiply` and `solve` must notice, and only
+   if it comes about while they run.
+8. A vector's answer is right to within rounding, and its digits depend only on the table and that
+   vector.
+9. No answer comes from work that was done with two amounts, or with another than the one I gave.
+   When `factor` says `factored`, the factor has exactly the amount on that command line, or none,
+   whenever earlier runs were killed.
+10. `factor` never cuts another matrix file off the end of mine. README.md gives the limits.
 
 ## Other rules
 - Rows, columns and tiles count from 1 in everything that's printed.
@@ -88,8 +82,8 @@
 - They refuse, in this order: a file that can't be opened, an allowance that's too small, a file
   that's unfinished or impossible (as `export` does), and a CSV that can't be opened.
 - `solve` looks for a nearly singular row once it has read its first batch of vectors, and then
-  reads no more of them. Those refusals, damage and a CSV that has failed by then outrank it. A bad
-  vector, or none, doesn't.
+  reads no more of them. Those refusals, damage and a CSV that has failed by then outrank it. A CSV
+  that would fail later doesn't, and nor does a bad vector, or none.
 - Vectors are spelled as rows are for `import`. No line or number is too long for the allowance.
 - Each answer is one line, in the input's order. A zero is `0`, never `-0`.
 - Answers wait until the allowance is full of vectors, or the input ends. With 10,000 rows and the
