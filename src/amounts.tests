@@ -1,22 +1,12 @@
 // These tests run the real main with `--ridge`, on a simulated machine.
 import codec
 import sha256
-import server/scenarios { CommandResult, read_file_bytes, run_command, write_file }
-import ./main
+import server/scenarios { CommandResult, run_command, write_file }
+import ./commands { bytes_of, failed, import_table, printed, with_tool }
 import ./old_files
 import ./textbook
 
 const short_table = "3.75,2,-2\n2,9.75,2\n-2,2,5.75\n"
-
-fn with_tool(scene: fn()) { scenarios.run(main.main, autostart: false, scene) }
-
-fn bytes_of(path: Str) -> List<u8> { read_file_bytes(path) else panic("the file was imported") }
-
-fn import_table(path: Str, table: Str, side: Int) {
-  expect run_command("import - {path} --tile {side}", input: table).exit_code == 0
-}
-
-fn printed(line: Str) -> CommandResult { CommandResult { stdout: "{line}\n" } }
 
 fn impossible_at(row: Int) -> CommandResult {
   stdout = "impossible at row {row}: the matrix isn't positive definite\n"
@@ -24,8 +14,7 @@ fn impossible_at(row: Int) -> CommandResult {
 }
 
 fn begun_with(amount: Str) -> CommandResult {
-  message = "factoring began with --ridge {amount}; give that to go on, or import the table again"
-  CommandResult { exit_code: 2, stderr: "cholesky: {message}\n" }
+  failed(2, "factoring began with --ridge {amount}; give that to go on, or import the table again")
 }
 
 test "the factor is that of the table with the amount on its diagonal" with scenarios {

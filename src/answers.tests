@@ -1,23 +1,15 @@
 // These tests run `multiply` and `solve` through the real main, on a simulated machine.
 import sim
-import server/scenarios { CommandResult, read_file_bytes, run_command, start_command, write_file }
+import server/scenarios { CommandResult, run_command, start_command, write_file }
 import ./budget
+import ./commands { bytes_of, failed, import_table, small_table, with_tool }
 import ./layout
-import ./main
 import ./textbook { Matrix }
 import ./tiles
 
-const small_table = "4,2,-2\n2,10,2\n-2,2,6\n"
-
-fn with_tool(scene: fn()) { scenarios.run(main.main, autostart: false, scene) }
-
 fn make_factor(path: Str, table: Str, side: Int = 2) {
-  expect run_command("import - {path} --tile {side}", input: table).exit_code == 0
+  import_table(path, table, side)
   expect run_command("factor {path}").exit_code == 0
-}
-
-fn failed(exit_code: Int, message: Str, stdout: Str = "") -> CommandResult {
-  CommandResult { exit_code, stdout, stderr: "cholesky: {message}\n" }
 }
 
 fn each_command() -> Str { each("multiply", "solve") }
@@ -241,9 +233,7 @@ test "a risk that's listed twice never gets a solution, until there's an amount"
       var listed = List.filled_by(8, risk => risk)
       listed.insert(seed % 9, seed % 8)
       table = textbook.csv(listed.map(i => listed.map(j => risks[i][j])))
-      for path in ["plain{seed}", "ridged{seed}"] {
-        expect run_command("import - {path} --tile 4", input: table).exit_code == 0
-      }
+      for path in ["plain{seed}", "ridged{seed}"] { import_table(path, table, 4) }
 
       input = "1,2,3,4,5,6,7,8,9\n"
       times_factored += Int(run_command("factor plain{seed}").exit_code == 0)
@@ -257,8 +247,6 @@ test "a risk that's listed twice never gets a solution, until there's an amount"
     expect times_factored >= 5
   })
 }
-
-fn bytes_of(path: Str) -> List<u8> { read_file_bytes(path) else panic("the file was imported") }
 
 // Returns a file as the first format would have it.
 fn without_ids(bytes: [u8]) -> List<u8> {

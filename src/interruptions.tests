@@ -5,7 +5,7 @@ import tasks
 import server/scenarios {
   check_concurrent, kill, main_host, power_loss, read_file_bytes, run_command, write_file,
 }
-import ./main
+import ./commands { bytes_of, with_tool }
 import ./textbook
 
 table Case     | rows: Size | side: Int | memory: Str | bad_row: Size? | exit_code: Int {
@@ -34,7 +34,7 @@ fn Case.csv(self) -> Text {
 
 // Runs a scene in which "m" is still to be factored, and "undisturbed" has been.
 fn with_matrix(case: Case, scene: fn()) {
-  scenarios.run(main.main, autostart: false, files: [("m.csv", case.csv())], () => {
+  with_tool(files: [("m.csv", case.csv())], () => {
     for path in ["m", "undisturbed"] {
       expect run_command("import m.csv {path} --tile {case.side}").exit_code == 0
     }
@@ -135,7 +135,7 @@ test "a run that's resumed with another amount, or none, never mixes them" with 
   )
   crash = each(Crash.all)
   with_matrix(:tight_memory, () => {
-    imported = read_file_bytes("m") else panic("the file was imported")
+    imported = bytes_of("m")
     for (path, option) in [("first", first), ("second", second)] {
       write_file(path, imported)
       expect run_command("factor {path} {option}").exit_code == 0
@@ -183,7 +183,7 @@ test "damage to a file that's in any state never gives a wrong factor" (
       _ => kill(),
     )
 
-    var bytes = read_file_bytes("m") else panic("the file was imported")
+    var bytes = bytes_of("m")
     bytes[Int(page) % (bytes.size / 4096) * 4096 + places[place]] ^= 1
     write_file("m", bytes)
 
@@ -218,13 +218,8 @@ test "two commands at once act as if one ran after the other" with scenarios {
     ("import a.csv new", "factor new"),
     ("import a.csv new", "import b.csv new"),
   )
-  scenarios.run(
-    main.main,
-    autostart: false,
-    files: [("a.csv", "4,2\n2,10"), ("b.csv", "9")],
-    () => {
-      expect run_command("import a.csv m --tile 1").exit_code == 0
-      check_concurrent(first, second, busy: ["it's busy"])
-    },
-  )
+  with_tool(files: [("a.csv", "4,2\n2,10"), ("b.csv", "9")], () => {
+    expect run_command("import a.csv m --tile 1").exit_code == 0
+    check_concurrent(first, second, busy: ["it's busy"])
+  })
 }

@@ -3,19 +3,8 @@ import sim
 import server/scenarios {
   CommandResult, check_all_or_nothing, read_file_bytes, run_command, write_file,
 }
+import ./commands { bytes_of, failed, printed, small_table, with_tool }
 import ./textbook
-
-const small_table = "4,2,-2\n2,10,2\n-2,2,6\n"
-
-fn with_tool(scene: fn()) {
-  scenarios.run(main, autostart: false, files: [("small.csv", small_table)], scene)
-}
-
-fn printed(line: Str) -> CommandResult { CommandResult { stdout: "{line}\n" } }
-
-fn failed(exit_code: Int, message: Str) -> CommandResult {
-  CommandResult { exit_code, stderr: "cholesky: {message}\n" }
-}
 
 test "an imported table is waiting to be factored" with scenarios {
   with_tool(() => {
@@ -218,7 +207,7 @@ test "a trace shows each step" with scenarios {
 }
 
 fn flip_bit(path: Str, offset: Size) {
-  var bytes = read_file_bytes(path) else panic("the file was imported")
+  var bytes = bytes_of(path)
   bytes[offset] ^= 1
   write_file(path, bytes)
 }
@@ -230,8 +219,7 @@ test "a damaged tile is neither factored nor exported" with scenarios {
     for path in ["before", "after"] { flip_bit(path, 2 * 4096) }
 
     expect run_command("factor before") == failed(4, "tile (2,1) is damaged")
-    expect run_command("export after")
-      == CommandResult { ..failed(4, "tile (2,1) is damaged"), stdout: "2,0,0\n1,3,0\n" }
+    expect run_command("export after") == failed(4, "tile (2,1) is damaged", "2,0,0\n1,3,0\n")
   })
 }
 
@@ -248,7 +236,7 @@ test "a tile that changes during an export is never printed" with scenarios {
   with_tool(() => {
     for path in ["m", "unfactored"] { _ = run_command("import small.csv {path} --tile 2") }
     _ = run_command("factor m")
-    unfactored = read_file_bytes("unfactored") else panic("the file was imported")
+    unfactored = bytes_of("unfactored")
 
     // These spoil a number in each tile. With none, the whole file goes back to how it was
     // imported.

@@ -1,19 +1,11 @@
 // These tests copy one matrix file over another, in whole or in part, and run the real main on it.
 import sim
-import server/scenarios { CommandResult, kill, read_file_bytes, run_command, write_file }
-import ./main
+import server/scenarios { CommandResult, kill, run_command, write_file }
+import ./commands { bytes_of, import_table, with_tool }
 import ./old_files
 import ./textbook
 
 const page = 4096
-
-fn with_tool(scene: fn()) { scenarios.run(main.main, autostart: false, scene) }
-
-fn bytes_of(path: Str) -> List<u8> { read_file_bytes(path) else panic("the file was imported") }
-
-fn import_table(path: Str, table: Str, side: Int = 1) {
-  expect run_command("import - {path} --tile {side}", input: table).exit_code == 0
-}
 
 // Writes into a file without shortening it, as `rsync --inplace` does.
 fn write_over(path: Str, offset: Size, new: [u8]) {

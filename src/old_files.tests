@@ -2,7 +2,7 @@
 // the table 4,2 / 2,10 with `--tile 1`.
 import codec
 import server/scenarios { CommandResult, read_file_bytes, run_command }
-import ./main
+import ./commands { with_tool }
 
 // Returns a page that has zeros between these bytes.
 fn page(start_hex: Str, end_hex: Str) -> List<u8> {
@@ -42,7 +42,7 @@ test "a file in the first format resumes, and ends with the bytes it always did"
     (interrupted(), "unfinished: 1 of 4 operations done\n"),
     (factored(), "factored\n"),
   )
-  scenarios.run(main.main, autostart: false, () => {
+  with_tool(() => {
     scenarios.write_file("m", bytes)
     expect run_command("status m") == CommandResult { stdout: status }
     expect run_command("factor m") == CommandResult { stdout: "factored\n" }

@@ -1,6 +1,6 @@
 import sim
 import server/scenarios { CommandResult, read_file_bytes, run_command, write_file }
-import ./main
+import ./commands { bytes_of, failed, import_table, with_tool }
 
 // `scenarios.remove_file` would also empty the file for a run that has it open, which rm doesn't.
 fn unlink() {
@@ -15,10 +15,10 @@ fn unlink() {
 test "whenever its file is removed or replaced, a run says so, and leaves the new one alone"
     with scenarios {
   (table, is_replaced): (Str, Bool) = (each("4", "-4"), each(false, true))
-  stderr = "cholesky: the file was removed or replaced during the run, so the work is lost\n"
-  scenarios.run(main.main, autostart: false, () => {
-    expect run_command("import - w", input: table).exit_code == 0
-    imported = read_file_bytes("w") else panic("the file was imported")
+  lost = failed(3, "the file was removed or replaced during the run, so the work is lost")
+  with_tool(() => {
+    import_table("w", table)
+    imported = bytes_of("w")
 
     // The first operation opens the file.
     var results = List<CommandResult>()
@@ -42,8 +42,6 @@ test "whenever its file is removed or replaced, a run says so, and leaves the ne
 
     // The last operation reads the header, after the run's last look at the file's names.
     expect results.size > 30
-    for result in results[..results.size - 1] {
-      expect result == CommandResult { exit_code: 3, stderr }
-    }
+    for result in results[..results.size - 1] { expect result == lost }
   })
 }
