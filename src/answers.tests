@@ -70,6 +70,16 @@ test "a nearly singular row outranks a bad vector or none, and no other refusal"
   })
 }
 
+test "a nearly singular row is named after one batch, whatever the input does next" with scenarios {
+  with_tool(() => {
+    make_factor("m", risk_listed_twice)
+    running = start_command("solve m - --memory 11200")
+    running.type_text("0,1,0\n")
+    expect running.wait_for_exit(1m) == 2
+    expect running.stdout() == "" and running.stderr() == nearly_singular_at(3).stderr
+  })
+}
+
 test "every answer before the first bad vector is printed, and none after" with scenarios {
   with_tool(() => {
     make_factor("t.chol", small_table)

@@ -35,6 +35,8 @@ test "a bad table is refused, and leaves no file" with scenarios {
     ("1e999\n", "row 1, column 1 isn't a finite number"),
     ("1,0\n0\n", "row 2 has a width of 1, and not 2"),
     ("1,0\n0,1,0\n", "row 2 has a width of 3, and not 2"),
+    // A row's width is judged before its cells, unlike a vector's.
+    ("4,2\nx,10,0\n", "row 2 has a width of 3, and not 2"),
     ("1,0\n", "the table ends after row 1 of 2"),
     ("1\n1\n", "the table goes on after row 1, so it isn't square"),
     ("9,0,1\n0,9,2\n2,1,9\n", "row 3 differs from column 3 (--lower uses just the rows)"),
@@ -187,22 +189,40 @@ test "a run holds as many tiles as its allowance has room for, and no more" with
   })
 }
 
+const trace_of_three_tiles = """
+  read (1,1)
+  finish (1,1)
+  save (1,1)
+  read (2,1)
+  finish (2,1)
+  save (2,1)
+  read (2,2)
+  update (2,2) from column 1
+  finish (2,2)
+  save (2,2)
+  factored
+  """
+
 test "a trace shows each step" with scenarios {
   with_tool(() => {
     _ = run_command("import small.csv m --tile 2")
-    expect run_command("factor m --trace") == printed("""
-      read (1,1)
-      finish (1,1)
-      save (1,1)
-      read (2,1)
-      finish (2,1)
-      save (2,1)
-      read (2,2)
-      update (2,2) from column 1
-      finish (2,2)
-      save (2,2)
-      factored
-      """)
+    expect run_command("factor m --trace") == printed(trace_of_three_tiles)
+  })
+}
+
+test "a row that's just within the nearly singular limit goes through each command" with scenarios {
+  with_tool(() => {
+    expect run_command("import - t --tile 1 --lower", input: "1,x\r\n\r\n1e6, 1000000000001")
+      == printed("imported 2 by 2, in tiles of 1 by 1")
+    expect run_command("import - t", input: "9\n") == failed(3, `"t": it already exists`)
+    expect run_command("factor t --ridge 0.5 --memory 1")
+      == failed(2, "this file needs --memory 12K or more")
+    expect run_command("factor t --trace") == printed(trace_of_three_tiles)
+    expect run_command("factor t --ridge 0.5 --memory 1")
+      == failed(2, "factoring began with --ridge 0; give that to go on, or import the table again")
+    expect run_command("solve t -", input: "1,1000001\n") == printed("-999999,1")
+    expect run_command("multiply t -", input: "1,1\nx,1,1\n")
+      == failed(2, "vector 2, column 1 isn't a finite number", "1,1000001\n")
   })
 }
 
