@@ -3,6 +3,7 @@ import sim
 import server/scenarios { CommandResult, run_command, start_command, write_file }
 import ./budget
 import ./commands { bytes_of, failed, import_table, small_table, with_tool }
+import ./disturbances { DisturbedRun, disturbed_runs }
 import ./layout
 import ./textbook { Matrix }
 import ./tiles
@@ -106,18 +107,10 @@ test "a CSV that fails partway gives 3, after answers for its whole vectors" wit
     make_factor("m", small_table)
 
     // The first chunk, of 4 KB, ends inside a vector that would pass for "2,28,2".
-    csv = "\n\n" + "2,28,20\n".repeat(600)
-    results = List.filled_by(30, operation => {
-      write_file("v.csv", csv)
-      (result, _) = sim.pause_at_file_operation(
-        operation + 1,
-        1m,
-        () => run_command("solve m v.csv"),
-        _ => write_file("v.csv", ""),
-      )
-      result
-    })
-
+    write_file("v.csv", "\n\n" + "2,28,20\n".repeat(600))
+    expect run_command("solve m v.csv") == CommandResult { stdout: "1,2,3\n".repeat(600) }
+    runs = disturbed_runs("solve m v.csv", "v.csv", () => write_file("v.csv", ""))
+    results = runs.map(run => run.result)
     expect results.any(result => result.exit_code == 3 and result.stdout == "1,2,3\n".repeat(511))
     expect results.all(result => result.stdout.lines().all(line => line == "1,2,3"))
   })
@@ -331,27 +324,22 @@ test "whenever the file is harmed, all that's printed is whole lines, and right"
     (intact, spoiled) = each_harm(false)
 
     // By this operation, the header and the stamps have been read.
-    var operation = 16, noticed = 0
-    loop {
-      write_file("m", intact)
-      (result, change) = sim.pause_at_file_operation(
-        operation,
-        1m,
-        () => run_command("{command} m - --memory 11400", input: "2,28,20\n".repeat(3)),
-        _ => write_file("m", spoiled),
-      )
-      if change is none { break }
+    write_file("m", intact)
+    runs = disturbed_runs(
+      "{command} m - --memory 11400",
+      "m",
+      first: 16,
+      input: "2,28,20\n".repeat(3),
+      () => write_file("m", spoiled),
+    )
 
-      // Harm can only go unnoticed in a part that isn't read again.
-      if result != CommandResult { stdout: answer.repeat(3) } {
-        expect result.exit_code == 4 and (result.stdout == "" or result.stdout == answer.repeat(2))
-        noticed += 1
-      }
-
-      operation += 1
+    // Harm can only go unnoticed in a part that isn't read again.
+    noticed = runs.filter(run => run.result != CommandResult { stdout: answer.repeat(3) })
+    for DisturbedRun { result, .. } in noticed {
+      expect result.exit_code == 4 and (result.stdout == "" or result.stdout == answer.repeat(2))
     }
 
-    expect noticed >= 4
+    expect noticed.size >= 4
   })
 }
 

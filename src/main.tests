@@ -1,9 +1,9 @@
 // These tests run the real main on a simulated machine.
-import sim
 import server/scenarios {
   CommandResult, check_all_or_nothing, read_file_bytes, run_command, write_file,
 }
 import ./commands { bytes_of, failed, printed, small_table, with_tool }
+import ./disturbances { disturbed_runs }
 import ./textbook
 
 test "an imported table is waiting to be factored" with scenarios {
@@ -261,18 +261,15 @@ test "a tile that changes during an export is never printed" with scenarios {
     // These spoil a number in each tile. With none, the whole file goes back to how it was
     // imported.
     damaged_byte: Size? = each(4096 + 22, 2 * 4096 + 6, 3 * 4096 + 6, none)
-    operation = each(1..=30)
-    (exported, change) = sim.pause_at_file_operation(
-      operation,
-      1m,
-      () => run_command("export m"),
-      _ => if damaged_byte is some(at) { flip_bit("m", at) } else { write_file("m", unfactored) },
-    )
+    runs = disturbed_runs("export m", "m", () => {
+      if damaged_byte is some(at) { flip_bit("m", at) } else { write_file("m", unfactored) }
+    })
 
-    if operation == 30 { expect change is none }  // So no operation was left out.
     factor = "2,0,0\n1,3,0\n-1,1,2\n"
-    expect factor.starts_with(exported.stdout)
-    expect (exported.exit_code == 0) == (exported.stdout == factor)
-    if damaged_byte is not none and exported.exit_code != 0 { expect exported.exit_code == 4 }
+    for exported in runs.map(run => run.result) {
+      expect factor.starts_with(exported.stdout)
+      expect (exported.exit_code == 0) == (exported.stdout == factor)
+      if damaged_byte is not none and exported.exit_code != 0 { expect exported.exit_code == 4 }
+    }
   })
 }

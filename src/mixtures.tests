@@ -1,7 +1,8 @@
 // These tests copy one matrix file over another, in whole or in part, and run the real main on it.
 import sim
 import server/scenarios { CommandResult, kill, run_command, write_file }
-import ./commands { bytes_of, import_table, with_tool }
+import ./commands { bytes_of, import_table, printed, with_tool }
+import ./disturbances { DisturbedRun, disturbed, disturbed_runs }
 import ./old_files
 import ./textbook
 
@@ -174,14 +175,6 @@ test "any pages of one file among those of another are damaged, however far each
   })
 }
 
-// Runs a command, and changes its file just before one of its file operations. Returns none if it
-// had ended by then.
-fn disturbed(command: Str, operation: Int, change: concurrent fn()) -> CommandResult? {
-  (result, changed) =
-    sim.pause_at_file_operation(operation, 1m, () => run_command(command), _ => change())
-  if changed is none { none } else { result }
-}
-
 test "a run whose tiles are replaced by the same table's at another stage doesn't crash"
     with scenarios {
   with_tool(() => {
@@ -201,19 +194,14 @@ test "a run gives no answer for a file that has since become another table's" wi
     import_table("a", table)
     import_table("b", "1,0.5\n0.5,1")
     if command == "status a" { expect run_command("factor a").exit_code == answer }
-    (a, b) = (bytes_of("a"), bytes_of("b"))
+    b = bytes_of("b")
 
     // The header is read in the fifth operation, or three later by a run that opens the file twice.
     // Any copy that begins after that is noticed.
-    var operation = if command == "factor a" { 9 } else { 6 }
-    while disturbed(command, operation, () => write_over("a", 0, b[..pages * page]))
-        is some(result) {
-      expect is_damaged(result) and result.stdout == ""
-      write_file("a", a)
-      operation += 1
-    }
-
-    expect operation > 10
+    first = if command == "factor a" { 9 } else { 6 }
+    runs = disturbed_runs(command, "a", first, () => write_over("a", 0, b[..pages * page]))
+    for run in runs { expect is_damaged(run.result) and run.result.stdout == "" }
+    expect first + runs.size > 10
   })
 }
 
@@ -234,20 +222,17 @@ test "no answer mixes two amounts, whenever one's factor is copied over the othe
     write_file("a", b)
     answer_for_b = run_command(command)
 
-    var operation = 1, times_noticed = 0
     write_file("a", a)
-    while disturbed(command, operation, () => write_over("a", 0, b)) is some(result) {
-      if result.exit_code == 4 { times_noticed += 1 }
+    runs = disturbed_runs(command, "a", () => write_over("a", 0, b))
+    for DisturbedRun { result, file_after } in runs {
       expect result == answer
         or result == answer_for_b
         or (is_damaged(result) and answer.stdout.starts_with(result.stdout))
-      after = bytes_of("a")
-      expect after == b or after == own_factor or is_damaged(run_command("status a"))
-      write_file("a", a)
-      operation += 1
+      write_file("a", file_after else panic("no run removes its file"))
+      expect file_after == b or file_after == own_factor or is_damaged(run_command("status a"))
     }
 
-    expect times_noticed > 5
+    expect runs.count(run => run.result.exit_code == 4) > 5
   })
 }
 
@@ -271,14 +256,12 @@ test "a recovery stops when another table is copied over its file" with scenario
     (interrupted, b) = (bytes_of("a") + log, bytes_of("b"))
 
     // With this allowance, a run does nothing but recover.
-    var operation = 1, put_back = 0
     write_file("a", interrupted)
-    while disturbed("factor a --memory 1", operation, () => write_over("a", 0, b)) is not none {
-      a = bytes_of("a")
-      put_back += [1, 2, 3].count(at => a[at * page..][..page] != b[at * page..][..page])
-      write_file("a", interrupted)
-      operation += 1
-    }
+    runs = disturbed_runs("factor a --memory 1", "a", () => write_over("a", 0, b))
+    put_back = runs.sum(run => {
+      a = run.file_after else panic("no run removes its file")
+      [1, 2, 3].count(at => a[at * page..][..page] != b[at * page..][..page])
+    })
 
     // Nothing can stop a write that's already on its way, and there's one for each tile.
     expect put_back == 3
@@ -379,15 +362,13 @@ test "a file that's joined during a run or a recovery isn't cut off" with scenar
     expect run_command("factor a").exit_code == 0
     a = if is_interrupted { bytes_of("a") + copy imported[page..] } else { imported }
 
-    var operation = 1, times_lost = 0
     write_file("a", a)
-    while disturbed("factor a", operation, () => write_over("a", bytes_of("a").size, b))
-        is some(result) {
-      expect is_damaged(result) or result == CommandResult { stdout: "factored\n" }
-      times_lost += Int(not bytes_of("a").ends_with(b))
-      write_file("a", a)
-      operation += 1
+    runs = disturbed_runs("factor a", "a", () => write_over("a", bytes_of("a").size, b))
+    for run in runs {
+      expect is_damaged(run.result) or run.result == printed("factored")
     }
+
+    times_lost = runs.count(run => not (run.file_after is some(bytes) and bytes.ends_with(b)))
 
     // Nothing can stop a change that's already on its way: a mark, a copy to the log, or two cuts.
     expect times_lost == if is_interrupted { 4 } else { 3 }

@@ -1,6 +1,6 @@
-import sim
-import server/scenarios { CommandResult, read_file_bytes, run_command, write_file }
+import server/scenarios { write_file }
 import ./commands { bytes_of, failed, import_table, with_tool }
+import ./disturbances { disturbed_runs }
 
 // `scenarios.remove_file` would also empty the file for a run that has it open, which rm doesn't.
 fn unlink() {
@@ -21,27 +21,17 @@ test "whenever its file is removed or replaced, a run says so, and leaves the ne
     imported = bytes_of("w")
 
     // The first operation opens the file.
-    var results = List<CommandResult>()
-    loop {
-      write_file("w", imported)
-      (result, changed) = sim.pause_at_file_operation(
-        2 + results.size,
-        1m,
-        () => run_command("factor w"),
-        _ => {
-          unlink()
-          if is_replaced { write_file("w", imported) }
-        },
-      )
-      if changed is none { break }
+    runs = disturbed_runs("factor w", "w", first: 2, () => {
+      unlink()
+      if is_replaced { write_file("w", imported) }
+    })
 
-      if is_replaced { expect read_file_bytes("w") == imported }
-      if not is_replaced { expect read_file_bytes("w") is none }
-      results.push(result)
+    for run in runs {
+      if is_replaced { expect run.file_after == imported } else { expect run.file_after is none }
     }
 
     // The last operation reads the header, after the run's last look at the file's names.
-    expect results.size > 30
-    for result in results[..results.size - 1] { expect result == lost }
+    expect runs.size > 30
+    for run in runs[..runs.size - 1] { expect run.result == lost }
   })
 }

@@ -1,0 +1,43 @@
+// Helpers that change a file while the real main is using it.
+import sim
+import server/scenarios { CommandResult, read_file_bytes, run_command, write_file }
+import ./commands { bytes_of }
+
+// Runs a command, and makes a change just before one of its file operations, which count from 1.
+// Returns none if it had ended by then.
+pub fn disturbed(
+  command: Str,
+  operation: Int,
+  input: Str = "",
+  change: concurrent fn(),
+) -> CommandResult? {
+  (result, changed) = sim.pause_at_file_operation(
+    operation,
+    1m,
+    () => run_command(command, input: input),
+    _ => change(),
+  )
+  if changed is none { none } else { result }
+}
+
+pub data DisturbedRun { result: CommandResult, file_after: List<u8>? }
+
+// Disturbs a command at each of its file operations in turn, from `first` to its last. Each run
+// begins with the bytes that the file at `path` has now.
+pub fn disturbed_runs(
+  command: Str,
+  path: Str,
+  first: Int = 1,
+  input: Str = "",
+  change: concurrent fn(),
+) -> List<DisturbedRun> {
+  before = bytes_of(path)
+  var runs = List<DisturbedRun>()
+  while disturbed(command, first + runs.size, input, change) is some(result) {
+    runs.push(DisturbedRun { result, file_after: read_file_bytes(path) })
+    write_file(path, before)
+  }
+
+  expect not runs.is_empty()
+  runs
+}
