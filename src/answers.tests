@@ -3,7 +3,7 @@ import sim
 import server/scenarios { CommandResult, run_command, start_command, write_file }
 import ./budget
 import ./commands { bytes_of, failed, import_table, small_table, with_tool }
-import ./disturbances { DisturbedRun, disturbed_runs }
+import ./disturbances { DisturbedRun, disturbed_runs, operation_after_header, operations_in }
 import ./layout
 import ./textbook { Matrix }
 import ./tiles
@@ -323,12 +323,13 @@ test "whenever the file is harmed, all that's printed is whole lines, and right"
   with_tool(() => {
     (intact, spoiled) = each_harm(false)
 
-    // By this operation, the header and the stamps have been read.
+    // The harm comes once the stamps have been read. So does the last operation of `status`, if its
+    // file is unfinished.
     write_file("m", intact)
     runs = disturbed_runs(
       "{command} m - --memory 11400",
       "m",
-      first: 16,
+      first: operations_in("status imported"),
       input: "2,28,20\n".repeat(3),
       () => write_file("m", spoiled),
     )
@@ -361,7 +362,7 @@ test "several can use one file at once, but not with a run that factors it" with
     expect bytes_of("m") == before
 
     (_, refusals) = sim.pause_at_file_operation(
-      10,
+      operation_after_header("factor"),
       1m,
       () => run_command("factor m"),
       _ => {

@@ -3,6 +3,20 @@ import sim
 import server/scenarios { CommandResult, read_file_bytes, run_command, write_file }
 import ./commands { bytes_of }
 
+// Runs a command, and counts its file operations. Tests find their place in a run by counting those
+// of another that stops there.
+pub fn operations_in(command: Str) -> Int {
+  before = sim.file_operations()
+  _ = run_command(command)
+  sim.file_operations() - before
+}
+
+// Returns the first file operation after a subcommand has locked its file and read the header.
+pub fn operation_after_header(subcommand: Str) -> Int {
+  write_file("bad_header", List.filled(4096, u8(0)))
+  operations_in("{subcommand} bad_header") + 1
+}
+
 // Runs a command, and makes a change just before one of its file operations, which count from 1.
 // Returns none if it had ended by then.
 pub fn disturbed(

@@ -1,11 +1,11 @@
 // These tests interrupt the real main on a simulated machine, and compare the file with that of a
 // run that nothing disturbed.
-import sim
 import tasks
 import server/scenarios {
   check_concurrent, kill, main_host, power_loss, read_file_bytes, run_command, write_file,
 }
 import ./commands { bytes_of, with_tool }
+import ./disturbances { disturbed }
 import ./textbook
 
 table Case     | rows: Size | side: Int | memory: Str | bad_row: Size? | exit_code: Int {
@@ -97,17 +97,12 @@ data Interruption { crash: Crash, at_file_operation: u8, has_more_memory: Bool }
 type Interruptions = List<Interruption> where it.size <= 8
 
 fn interrupt(command: Str, crash: Crash, at_file_operation: Int) {
-  _ = sim.pause_at_file_operation(
-    at_file_operation,
-    1m,
-    () => run_command(command),
-    _ => {
-      match crash {
-        :kill => kill()
-        :power_loss => power_loss()
-      }
-    },
-  )
+  _ = disturbed(command, at_file_operation, () => {
+    match crash {
+      :kill => kill()
+      :power_loss => power_loss()
+    }
+  })
 }
 
 test "one interruption after another, even in a recovery, gives the same bytes" (
@@ -126,6 +121,9 @@ test "one interruption after another, even in a recovery, gives the same bytes" 
   })
 }
 
+// What `status` prints of a table with four tiles to a side.
+fn status_after(operations: Int) -> Text { "unfinished: {operations} of 20 operations done\n" }
+
 test "a run that's resumed with another amount, or none, never mixes them" with scenarios {
   (first, second): (Str, Str) = each(
     ("--ridge 2", "--ridge 3"),
@@ -141,13 +139,15 @@ test "a run that's resumed with another amount, or none, never mixes them" with 
       expect run_command("factor {path} {option}").exit_code == 0
     }
 
-    // These reach from before the first batch to after the second.
-    var times_begun = 0
-    for operation in 25..77 {
+    // This interrupts each file operation in turn, until three batches of one tile have been kept.
+    var operation = 0, statuses = Set<Text>()
+    while not statuses.has(status_after(3)) {
+      operation += 1
       write_file("m", imported)
       interrupt("factor m --memory 12K {first}", crash, operation)
-      is_begun = not run_command("status m").stdout.starts_with("unfinished: 0 of")
-      times_begun += Int(is_begun)
+      status = run_command("status m").stdout
+      _ = statuses.add(status)
+      is_begun = status != status_after(0)
       before = read_file_bytes("m")
       resumed = run_command("factor m {second}")
       if is_begun {
@@ -160,7 +160,7 @@ test "a run that's resumed with another amount, or none, never mixes them" with 
       expect read_file_bytes("m") == read_file_bytes(if is_begun { "first" } else { "second" })
     }
 
-    expect 10 < times_begun < 30
+    expect statuses == Set.of([0, 1, 2, 3].map(status_after))
   })
 }
 
@@ -176,12 +176,7 @@ test "damage to a file that's in any state never gives a wrong factor" (
 ) with scenarios {
   case: Case = if has_ridge { :with_ridge } else { :tight_memory }
   with_matrix(case, () => {
-    _ = sim.pause_at_file_operation(
-      1 + Int(killed_at_file_operation),
-      1m,
-      () => run_command("factor m --memory 12K {case.ridge()}"),
-      _ => kill(),
-    )
+    interrupt("factor m --memory 12K {case.ridge()}", :kill, 1 + Int(killed_at_file_operation))
 
     var bytes = bytes_of("m")
     bytes[Int(page) % (bytes.size / 4096) * 4096 + places[place]] ^= 1

@@ -1,8 +1,9 @@
 // These tests copy one matrix file over another, in whole or in part, and run the real main on it.
-import sim
 import server/scenarios { CommandResult, kill, run_command, write_file }
 import ./commands { bytes_of, import_table, printed, with_tool }
-import ./disturbances { DisturbedRun, disturbed, disturbed_runs }
+import ./disturbances {
+  DisturbedRun, disturbed, disturbed_runs, operation_after_header, operations_in,
+}
 import ./old_files
 import ./textbook
 
@@ -140,8 +141,7 @@ fn factor(path: Str, memory: Str = tight_memory) -> CommandResult {
 fn advance(path: Str, stage: Stage, memory: Str = tight_memory) {
   match stage {
     :imported => {}
-    :killed(at) =>
-      _ = sim.pause_at_file_operation(1 + Int(at), 1m, () => factor(path, memory), _ => kill())
+    :killed(at) => _ = disturbed("factor {path} --memory {memory}", 1 + Int(at), () => kill())
     :ended => _ = factor(path, memory)
   }
 }
@@ -181,27 +181,29 @@ test "a run whose tiles are replaced by the same table's at another stage doesn'
     for path in ["a", "b"] { import_table(path, "4,2\n2,10") }
     expect run_command("factor b").exit_code == 0
 
-    // This is after the stamps have been read, and before the last tile is.
-    result = disturbed("factor a", 25, () => write_file("a", bytes_of("b")))
+    // A run that's refused for its allowance just opens the file. One that goes on takes its size,
+    // reads its three stamps, and reads the first tile. The change is between that tile's stamp and
+    // its numbers.
+    operation = operations_in("factor a --memory 1") + each(3..=5)
+    result = disturbed("factor a", operation, () => write_file("a", bytes_of("b")))
     expect result is some(ended) and is_damaged(ended)
   })
 }
 
 test "a run gives no answer for a file that has since become another table's" with scenarios {
   (table, answer): (Str, Int) = each(("4,2\n2,10", 0), ("4,2\n2,1", 1))
-  (command, pages): (Str, Size) = (each("factor a", "status a"), each(1, 2, 4))
+  (command, pages): (Str, Size) = (each("factor", "status"), each(1, 2, 4))
   with_tool(() => {
     import_table("a", table)
     import_table("b", "1,0.5\n0.5,1")
-    if command == "status a" { expect run_command("factor a").exit_code == answer }
+    if command == "status" { expect run_command("factor a").exit_code == answer }
     b = bytes_of("b")
 
-    // The header is read in the fifth operation, or three later by a run that opens the file twice.
-    // Any copy that begins after that is noticed.
-    first = if command == "factor a" { 9 } else { 6 }
-    runs = disturbed_runs(command, "a", first, () => write_over("a", 0, b[..pages * page]))
+    // Any copy that begins after the header has been read is noticed.
+    first = operation_after_header(command)
+    runs = disturbed_runs("{command} a", "a", first, () => write_over("a", 0, b[..pages * page]))
     for run in runs { expect is_damaged(run.result) and run.result.stdout == "" }
-    expect first + runs.size > 10
+    expect runs.size > 2 * 3  // It has yet to read the label and the numbers of three tiles.
   })
 }
 

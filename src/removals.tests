@@ -1,6 +1,6 @@
 import server/scenarios { write_file }
 import ./commands { bytes_of, failed, import_table, with_tool }
-import ./disturbances { disturbed_runs }
+import ./disturbances { disturbed_runs, operations_in }
 
 // `scenarios.remove_file` would also empty the file for a run that has it open, which rm doesn't.
 fn unlink() {
@@ -30,8 +30,10 @@ test "whenever its file is removed or replaced, a run says so, and leaves the ne
       if is_replaced { expect run.file_after == imported } else { expect run.file_after is none }
     }
 
+    // The runs go on through a batch, which has more than ten operations.
+    expect runs.size > operations_in("factor w --memory 1") + 10
+
     // The last operation reads the header, after the run's last look at the file's names.
-    expect runs.size > 30
     for run in runs[..runs.size - 1] { expect run.result == lost }
   })
 }

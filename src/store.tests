@@ -56,6 +56,9 @@ test "a file that's cut short is refused" {
   expect open_to_read("m") fails Damaged.bad_header
 }
 
+// The disk counts 11 changes here, of which 5 are syncs. Opening makes 3, and the batch's first
+// copy is the next. The tests that interrupt this count in those, and a count past the end does
+// nothing.
 fn overwrite_two() {
   (first, second) = (Block(below, :finished, [1.0; 4]), Block(last, :updated(1), [2.0; 4]))
   open_to_edit("m").overwrite([first, second])
@@ -63,7 +66,9 @@ fn overwrite_two() {
 
 test "overwriting changes the tiles and their stamps, and leaves no undo log" {
   create_sample()
+  changes_before = Disk.changes_tried
   overwrite_two()
+  expect Disk.changes_tried - changes_before == 11
   store = open_to_read("m")
   expect store.read_block(below) == Block(below, :finished, [1.0; 4])
   expect store.read_block(last) == Block(last, :updated(1), [2.0; 4])
@@ -229,9 +234,10 @@ test "a failed sync, and then a power cut in the recovery, loses no tile" {
 
 test "a kill, a failed sync in the recovery, and a power cut in the next, loses no tile" {
   create_sample()
-  Disk.snapshot_at = each(4..12)
+  Disk.snapshot_at = each(4..12)  // from after the first copy, to the end
   overwrite_two()
   with Fs, Disk, FileInfo, FileControl = Disk.at_snapshot() {
+    // A recovery syncs at most three times.
     with_failing_sync(each(0..3), () => { _ = open_to_edit("m") })
     expect_recovery_survives_a_power_cut()
   }
