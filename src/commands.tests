@@ -21,3 +21,26 @@ pub fn printed(lines: Str) -> CommandResult { CommandResult { stdout: "{lines}\n
 pub fn failed(exit_code: Int, message: Str, stdout: Str = "") -> CommandResult {
   CommandResult { exit_code, stdout, stderr: "cholesky: {message}\n" }
 }
+
+pub fn is_damaged(result: CommandResult) -> Bool {
+  result.exit_code == 4 and result.stderr.contains("damaged")
+}
+
+// Each command says that the file is damaged, prints nothing else, and leaves it as it is.
+pub fn expect_damaged(path: Str) {
+  before = bytes_of(path)
+  for command in ["status", "export", "factor"] {
+    result = run_command("{command} {path}")
+    expect is_damaged(result) and result.stdout == ""
+  }
+
+  // The damage is reported even if there's no good vector.
+  for command in ["multiply", "solve"] {
+    for input in ["1,1\n", "1,1,1,1\n", ""] {
+      result = run_command("{command} {path} -", input: input)
+      expect is_damaged(result) and result.stdout == ""
+    }
+  }
+
+  expect bytes_of(path) == before
+}

@@ -1,7 +1,15 @@
-// Helpers that change a file while the real main is using it.
+// Helpers that interrupt the real main, or change the file that it's using.
 import sim
-import server/scenarios { CommandResult, read_file_bytes, run_command, write_file }
+import server/scenarios { CommandResult, kill, read_file_bytes, run_command, write_file }
 import ./commands { bytes_of }
+
+// Writes into a file without shortening it, as `rsync --inplace` does.
+pub fn write_over(path: Str, offset: Size, new: [u8]) {
+  var bytes = bytes_of(path)
+  bytes.grow_to(max(bytes.size, offset + new.size), 0)
+  bytes[offset..][..new.size].copy_from(new)
+  write_file(path, bytes)
+}
 
 // Runs a command, and counts its file operations. Tests find their place in a run by counting those
 // of another that stops there.
@@ -54,4 +62,16 @@ pub fn disturbed_runs(
 
   expect not runs.is_empty()
   runs
+}
+
+pub type Stage = imported | killed(at_file_operation: u8) | ended
+
+// Factors a newly imported file as far as this stage.
+pub fn advance(path: Str, stage: Stage, memory: Str) {
+  command = "factor {path} --memory {memory}"
+  match stage {
+    :imported => {}
+    :killed(at) => _ = disturbed(command, 1 + Int(at), () => kill())
+    :ended => _ = run_command(command)
+  }
 }

@@ -1,44 +1,14 @@
 // These tests copy one matrix file over another, in whole or in part, and run the real main on it.
-import server/scenarios { CommandResult, kill, run_command, write_file }
-import ./commands { bytes_of, import_table, printed, with_tool }
+import server/scenarios { CommandResult, run_command, write_file }
+import ./commands { bytes_of, expect_damaged, import_table, is_damaged, with_tool }
 import ./disturbances {
-  DisturbedRun, disturbed, disturbed_runs, operation_after_header, operations_in,
+  DisturbedRun, Stage, advance, disturbed, disturbed_runs, operation_after_header, operations_in,
+  write_over,
 }
 import ./old_files
 import ./textbook
 
 const page = 4096
-
-// Writes into a file without shortening it, as `rsync --inplace` does.
-fn write_over(path: Str, offset: Size, new: [u8]) {
-  var bytes = bytes_of(path)
-  bytes.grow_to(max(bytes.size, offset + new.size), 0)
-  bytes[offset..][..new.size].copy_from(new)
-  write_file(path, bytes)
-}
-
-fn is_damaged(result: CommandResult) -> Bool {
-  result.exit_code == 4 and result.stderr.contains("damaged")
-}
-
-// Each command says that the file is damaged, prints nothing else, and leaves it as it is.
-fn expect_damaged(path: Str) {
-  before = bytes_of(path)
-  for command in ["status", "export", "factor"] {
-    result = run_command("{command} {path}")
-    expect is_damaged(result) and result.stdout == ""
-  }
-
-  // The damage is reported even if there's no good vector.
-  for command in ["multiply", "solve"] {
-    for input in ["1,1\n", "1,1,1,1\n", ""] {
-      result = run_command("{command} {path} -", input: input)
-      expect is_damaged(result) and result.stdout == ""
-    }
-  }
-
-  expect bytes_of(path) == before
-}
 
 test "half of one factor over another is damaged" with scenarios {
   with_tool(() => {
@@ -111,7 +81,6 @@ test "tiles that are put back as they were imported get the file's amount again"
 
 type Row = Int where 0 <= it < 4
 type Page = Int where 0 <= it < 12  // The header, ten tiles, and one more in the undo log.
-type Stage = imported | killed(at_file_operation: u8) | ended
 
 // How a second file differs from the first. A cell may change by as little as its last bit.
 type Difference = cell(Row, Row) | tile_size
@@ -134,17 +103,7 @@ fn import_different(path: Str, take matrix: textbook.Matrix, difference: Differe
 // With this allowance, tiles are saved between their updates.
 const tight_memory = "12K"
 
-fn factor(path: Str, memory: Str = tight_memory) -> CommandResult {
-  run_command("factor {path} --memory {memory}")
-}
-
-fn advance(path: Str, stage: Stage, memory: Str = tight_memory) {
-  match stage {
-    :imported => {}
-    :killed(at) => _ = disturbed("factor {path} --memory {memory}", 1 + Int(at), () => kill())
-    :ended => _ = factor(path, memory)
-  }
-}
+fn factor(path: Str) -> CommandResult { run_command("factor {path} --memory {tight_memory}") }
 
 test "any pages of one file among those of another are damaged, however far each has come" (
   has_factor: Bool,
@@ -155,8 +114,8 @@ test "any pages of one file among those of another are damaged, however far each
   with_tool(() => {
     import_table("a", textbook.csv(sample(has_factor)))
     import_different("b", sample(has_factor), difference)
-    advance("a", stages.0)
-    advance("b", stages.1)
+    advance("a", stages.0, tight_memory)
+    advance("b", stages.1, tight_memory)
 
     (a, b) = (bytes_of("a"), bytes_of("b"))
     last = min(max(ends.0, ends.1), b.size / page - 1)
@@ -292,7 +251,7 @@ test "whatever is copied over a run, each answer is one table's, or the file is 
       none => write_file("b", bytes_of("a"))
     }
 
-    advance("b", stage)
+    advance("b", stage, tight_memory)
     write_file("undisturbed", bytes_of("a"))
     b = bytes_of("b")
     answers = [factor("undisturbed"), factor("b")]
@@ -307,72 +266,5 @@ test "whatever is copied over a run, each answer is one table's, or the file is 
 
     second = factor("a")
     expect is_damaged(second) or (answers.has(second) and exports.has(run_command("export a")))
-  })
-}
-
-test "a file with another joined to its end is damaged" with scenarios {
-  with_tool(() => {
-    // These tiles take two pages, so the second file's labels aren't where an undo log's would be.
-    import_table("a", textbook.csv(textbook.correlations(23, 1)), 23)
-    import_table("b", textbook.csv(textbook.correlations(23, 2)), 23)
-    expect run_command("factor a").exit_code == 0
-    both = bytes_of("a") + bytes_of("b")
-    write_file("both", both)
-    expect is_damaged(run_command("factor both --memory 1")) and bytes_of("both") == both
-    expect_damaged("both")
-  })
-}
-
-// A matrix file as a run may leave it. A crash can end its undo log at any byte.
-data Leftover { seed: Seed, has_large_tiles: Bool, stage: Stage, bytes_of_log: LogSize }
-type Seed = Int where 0 <= it <= 1
-type LogSize = Int where 0 <= it <= 2 * page
-
-fn leftover_bytes(path: Str, leftover: Leftover) -> List<u8> {
-  (rows, side) = if leftover.has_large_tiles { (24, 23) } else { (2, 1) }
-  import_table(path, textbook.csv(textbook.correlations(rows, u64(leftover.seed))), side)
-  advance(path, leftover.stage, "1M")
-  bytes_of(path) + copy bytes_of(path)[page..][..leftover.bytes_of_log]
-}
-
-test "any file that's joined to any other is damaged, whatever runs have left of each" (
-  first: Leftover,
-  second: Leftover?,
-) with scenarios {
-  with_tool(() => {
-    joined = if second is some(other) { leftover_bytes("b", other) } else { old_files.imported() }
-    write_file("both", leftover_bytes("a", first) + joined)
-    expect_damaged("both")
-  })
-}
-
-test "a file that's joined to one that was cut short isn't cut either" with scenarios {
-  with_tool(() => {
-    import_table("a", "4,2\n2,10")
-    import_table("b", "1,0.5\n0.5,1")
-    write_file("both", copy bytes_of("a")[..3 * page + 1] + bytes_of("b"))
-    expect_damaged("both")
-  })
-}
-
-test "a file that's joined during a run or a recovery isn't cut off" with scenarios {
-  is_interrupted = each(false, true)
-  with_tool(() => {
-    import_table("a", "4")
-    import_table("b", "9")
-    (imported, b) = (bytes_of("a"), bytes_of("b"))
-    expect run_command("factor a").exit_code == 0
-    a = if is_interrupted { bytes_of("a") + copy imported[page..] } else { imported }
-
-    write_file("a", a)
-    runs = disturbed_runs("factor a", "a", () => write_over("a", bytes_of("a").size, b))
-    for run in runs {
-      expect is_damaged(run.result) or run.result == printed("factored")
-    }
-
-    times_lost = runs.count(run => not (run.file_after is some(bytes) and bytes.ends_with(b)))
-
-    // Nothing can stop a change that's already on its way: a mark, a copy to the log, or two cuts.
-    expect times_lost == if is_interrupted { 4 } else { 3 }
   })
 }
