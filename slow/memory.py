@@ -6,17 +6,18 @@ The figures depend on the machine, so run it by hand, in an empty folder, with P
 import os
 import random
 import subprocess
+import sys
 from subprocess import DEVNULL, PIPE
+
+sys.path.append(os.path.join(os.path.dirname(__file__), "..", "test"))
+from tables import import_decaying_table
 
 PROGRAM = os.environ["PROGRAM"]
 KB_FOR_PROGRAM = 3 * 1024
 
 
 def make_factor(rows, side):
-    cells = [repr(0.99 ** abs(distance)) for distance in range(1 - rows, rows)]
-    table = "\n".join(",".join(cells[rows - 1 - row:][:rows]) for row in range(rows))
-    command = [PROGRAM, "import", "-", "m", "--tile", str(side)]
-    subprocess.run(command, input=table, text=True, stdout=DEVNULL, check=True)
+    import_decaying_table("m", rows, 0.99, side)
     subprocess.run([PROGRAM, "factor", "m", "--memory", "1G"], stdout=DEVNULL, check=True)
 
 

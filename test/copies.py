@@ -5,17 +5,12 @@ import shutil
 import subprocess
 from subprocess import PIPE
 
+from tables import import_decaying_table
+
 PROGRAM = os.environ["PROGRAM"]
 ROWS = 1500
 TRIES = 20
 FACTOR = [PROGRAM, "factor", "--memory", "1M"]
-
-
-def import_table(path, decay):
-    cells = [repr(decay ** abs(distance)) for distance in range(1 - ROWS, ROWS)]
-    table = "\n".join(",".join(cells[ROWS - 1 - row:][:ROWS]) for row in range(ROWS))
-    command = [PROGRAM, "import", "-", path, "--tile", "32"]
-    subprocess.run(command, input=table, text=True, check=True)
 
 
 def contents(path):
@@ -29,8 +24,8 @@ def factor_of(path):
     return contents("undisturbed")
 
 
-import_table("a", 0.99)
-import_table("b", 0.9)
+import_decaying_table("a", ROWS, 0.99, side=32)
+import_decaying_table("b", ROWS, 0.9, side=32)
 factor_of_b = factor_of("b")
 for attempt in range(TRIES):
     shutil.copy("a", "m")

@@ -13,17 +13,11 @@ import subprocess
 import sys
 import time
 
+from tables import import_decaying_table
+
 PROGRAM = os.environ["PROGRAM"]
 ROWS = int(sys.argv[1]) if len(sys.argv) > 1 else 4000
 DECAY = 0.999
-
-
-def import_table(path):
-    cells = [repr(DECAY ** abs(distance)) for distance in range(1 - ROWS, ROWS)]
-    with subprocess.Popen([PROGRAM, "import", "-", path], stdin=subprocess.PIPE, text=True) as run:
-        for row in range(ROWS):
-            run.stdin.write(",".join(cells[ROWS - 1 - row:][:ROWS]) + "\n")
-    assert run.returncode == 0
 
 
 def factor_undisturbed(path):
@@ -74,7 +68,7 @@ def check_factor(path):
     assert run.returncode == 0 and row == ROWS - 1
 
 
-import_table("undisturbed")
+import_decaying_table("undisturbed", ROWS, DECAY)
 shutil.copy("undisturbed", "killed")
 factor_undisturbed("undisturbed")
 kills = factor_with_kills("killed")

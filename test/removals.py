@@ -6,6 +6,8 @@ import shutil
 import subprocess
 from subprocess import PIPE
 
+from tables import import_decaying_table
+
 PROGRAM = os.environ["PROGRAM"]
 ROWS = 640
 LOST = "cholesky: the file was removed or replaced during the run, so the work is lost\n"
@@ -33,9 +35,7 @@ def link_and_remove():
     os.remove("w")
 
 
-table = "\n".join(",".join(repr(0.9 ** abs(i - j)) for j in range(ROWS)) for i in range(ROWS))
-command = [PROGRAM, "import", "-", "imported", "--tile", "16"]
-subprocess.run(command, input=table, text=True, check=True)
+import_decaying_table("imported", ROWS, 0.9, side=16)
 shutil.copy("imported", "factored")
 subprocess.run([PROGRAM, "factor", "factored"], check=True)
 

@@ -13,18 +13,15 @@ import subprocess
 import sys
 from subprocess import PIPE
 
+from tables import import_table
+
 PROGRAM = os.environ["PROGRAM"]
 ROWS = int(sys.argv[1]) if len(sys.argv) > 1 else 2000
 AMOUNT = "1e-8"
 
 
-def import_table(path, diagonal):
-    cells = [repr(math.cos(distance)) for distance in range(1 - ROWS, ROWS)]
-    cells[ROWS - 1] = repr(diagonal)
-    with subprocess.Popen([PROGRAM, "import", "-", path], stdin=PIPE, text=True) as run:
-        for row in range(ROWS):
-            run.stdin.write(",".join(cells[ROWS - 1 - row:][:ROWS]) + "\n")
-    assert run.returncode == 0
+def import_cosines(path, diagonal):
+    import_table(path, ROWS, lambda distance: math.cos(distance) if distance else diagonal)
 
 
 def factor(path, *options):
@@ -47,8 +44,8 @@ def digest_of_export(path):
     return digest.digest()
 
 
-import_table("undisturbed", 1.0)
-import_table("sums", 1.0 + float(AMOUNT))
+import_cosines("undisturbed", 1.0)
+import_cosines("sums", 1.0 + float(AMOUNT))
 for path in ["plain", "killed"]:
     shutil.copy("undisturbed", path)
 

@@ -12,6 +12,8 @@ import subprocess
 import sys
 from subprocess import PIPE
 
+from tables import import_decaying_table
+
 PROGRAM = os.environ["PROGRAM"]
 ROWS = int(sys.argv[1]) if len(sys.argv) > 1 else 2000
 MEMORY = str((64 << 20) * ROWS // 10_000)
@@ -20,11 +22,7 @@ DECAY = 0.9
 
 
 def make_factor(path, side):
-    cells = [repr(DECAY ** abs(distance)) for distance in range(1 - ROWS, ROWS)]
-    command = [PROGRAM, "import", "-", path, "--tile", str(side)]
-    with subprocess.Popen(command, stdin=PIPE, text=True) as run:
-        for row in range(ROWS):
-            run.stdin.write(",".join(cells[ROWS - 1 - row:][:ROWS]) + "\n")
+    import_decaying_table(path, ROWS, DECAY, side)
     subprocess.run([PROGRAM, "factor", path], check=True)
     os.chmod(path, 0o444)
 
