@@ -52,16 +52,15 @@ fn Store.is_within_copy(self, offset: Int) -> Bool {
     }
   }
 
-  (in_log, size) = (offset - layout.undo_offset(@shape), layout.record_size(@shape))
-  (slot, start) = (in_log / size, in_log % size)
-  if start + layout.page_size > size { return false }
+  (slot, start) = layout.slot_at(@shape, offset)
+  if start + layout.page_size > layout.record_size(@shape) { return false }
   if slot < @undo_slots() and layout.check_record(@header, @read_undo_slot(slot)) is not none {
     return true
   }
 
   page = @page_at(offset)
   for position in 0..@shape.tile_count() {
-    if @page_at(layout.page_size + position * size + start) == page { return true }
+    if @page_at(layout.offset_after(@shape, position) + start) == page { return true }
   }
 
   false

@@ -74,7 +74,7 @@ pub fn record_size(shape: Shape) -> Size {
 }
 
 // Returns where the record with this many before it begins.
-fn offset_after(shape: Shape, records: Size) -> Int {
+pub fn offset_after(shape: Shape, records: Size) -> Int {
   require records <= shape.tile_count()
 
   claim page_size <= result <= 1 << 61
@@ -94,6 +94,12 @@ pub fn record_offset(shape: Shape, tile: Tile) -> Int {
   offset_after(shape, tile.row * (tile.row + 1) / 2 + tile.column)
 }
 
+pub fn line_offset(shape: Shape, tile: Tile, line: Size) -> Int {
+  require shape.has(tile), line < shape.side
+
+  record_offset(shape, tile) + line * line_size(shape)
+}
+
 pub fn label_offset(shape: Shape, tile: Tile) -> Int {
   require shape.has(tile)
 
@@ -102,6 +108,33 @@ pub fn label_offset(shape: Shape, tile: Tile) -> Int {
 
 // This is also the size of a file that has no undo log.
 pub fn undo_offset(shape: Shape) -> Int { offset_after(shape, shape.tile_count()) }
+
+// The undo log is a row of slots, each of which holds one record.
+pub fn slot_offset(shape: Shape, slot: Size) -> Int {
+  require slot * record_size(shape) <= Size.largest()
+
+  undo_offset(shape) + slot * record_size(shape)
+}
+
+// Returns the slot that a byte of the undo log is in, and how far into it.
+pub fn slot_at(shape: Shape, offset: Size) -> (Size, Size) {
+  require offset >= undo_offset(shape)
+
+  in_log = offset - undo_offset(shape)
+  (in_log / record_size(shape), in_log % record_size(shape))
+}
+
+// Returns how many whole records the undo log has, intact or not.
+pub fn undo_slots(shape: Shape, file_size: Size) -> Size {
+  max(0, file_size - undo_offset(shape)) / record_size(shape)
+}
+
+// Returns where the label is of the record with this many before it, in place or in the undo log.
+pub fn label_offset_after(shape: Shape, records: Size) -> Int {
+  require records * record_size(shape) <= Size.largest()
+
+  page_size + (records + 1) * record_size(shape) - label_size
+}
 
 pub fn is_marked(file_size: Size) -> Bool { file_size % 2 == 1 }
 

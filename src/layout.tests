@@ -31,6 +31,15 @@ test "files that people already have keep their meaning" {
   expect checksum("123456789") == 0xe306_9283
 }
 
+test "the undo log's slots follow the tiles, and only whole ones count" {
+  wide = Shape { rows: 46, side: 23 }  // It has three records, of two pages each.
+  expect slot_offset(wide, 0) == 7 * 4096 and slot_offset(wide, 2) == 11 * 4096
+  expect slot_at(wide, 9 * 4096 - 1) == (0, 8191) and slot_at(wide, 9 * 4096) == (1, 0)
+  expect [0, 9 * 4096 - 1, 9 * 4096].map(size => undo_slots(wide, size)) == [0, 0, 1]
+  expect label_offset_after(wide, 2) == label_offset(wide, Tile { row: 1, column: 1 })
+  expect label_offset_after(wide, 3) == 9 * 4096 - 40
+}
+
 test "a tile that's been worked on carries its ridge, and suits no other" {
   plain = each(header, first_format)
   ridged = Header { ..plain, ridge: quarter }

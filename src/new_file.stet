@@ -48,7 +48,7 @@ fn write_tile_row<E>(
     for column, tile in tiles {
       layout.encode_numbers(numbers[column * shape.side..][..shape.side], edit piece)
       checksums[column] = layout.checksum(piece, checksums[column])
-      file.write_at(layout.record_offset(shape, tile) + line * piece_size, piece)
+      file.write_at(layout.line_offset(shape, tile, line), piece)
     }
   }
 

@@ -153,8 +153,7 @@ fn Store.check_labels(self) -> Ridge {
       }
     }
 
-    end = layout.page_size + (position + 1) * layout.record_size(@shape)
-    label = @bytes_at(end - layout.label_size, layout.label_size)
+    label = @bytes_at(layout.label_offset_after(@shape, position), layout.label_size)
     if layout.table_of_label(label) is some(id) and id != @header.table_id { fail Damaged.mixed }
     if layout.ridge_of_label(label) is some(ridge) {
       if found is some(earlier) and earlier != ridge { fail Damaged.two_ridges }
@@ -273,10 +272,7 @@ fn Store.stamps_in_undo_log(self) -> Map<Tile, Stamp> {
   stamps
 }
 
-// Returns how many whole records the undo log has, intact or not.
-fn Store.undo_slots(self) -> Size {
-  max(0, @file.size() - layout.undo_offset(@shape)) / layout.record_size(@shape)
-}
+fn Store.undo_slots(self) -> Size { layout.undo_slots(@shape, @file.size()) }
 
 fn Store.read_undo_slot(self, slot: Size) -> List<u8> {
   claim every contents: List<u8> {
@@ -285,8 +281,7 @@ fn Store.read_undo_slot(self, slot: Size) -> List<u8> {
     }
   }
 
-  size = layout.record_size(@shape)
-  @bytes_at(layout.undo_offset(@shape) + slot * size, size)
+  @bytes_at(layout.slot_offset(@shape, slot), layout.record_size(@shape))
 }
 
 pub fn Store.read_block(self, tile: Tile) -> Block {
@@ -416,8 +411,7 @@ fn Store.read_piece(self, tile: Tile) -> Piece {
 fn Store.read_line(self, piece: Piece, line: Size) -> List<F64> {
   claim before layout.decode_numbers(bytes) { piece.has_line(line, bytes) }
 
-  size = layout.line_size(@shape)
-  bytes = @bytes_at(layout.record_offset(@shape, piece.tile) + line * size, size)
+  bytes = @bytes_at(layout.line_offset(@shape, piece.tile, line), layout.line_size(@shape))
   if not piece.has_line(line, bytes) { fail Damaged.bad_tile(piece.tile) }
   layout.decode_numbers(bytes)
 }

@@ -130,7 +130,7 @@ pub fn Store.overwrite(self, blocks: [read Block]) {
 
   @sync()
 
-  @drop_undo_log(layout.undo_offset(@shape) + blocks.size * layout.record_size(@shape))
+  @drop_undo_log(layout.slot_offset(@shape, blocks.size))
 }
 
 // A failed sync leaves bytes that read back, but that aren't on the disk. So a tile that reads the
@@ -247,9 +247,9 @@ fn Store.mark_rollback(self) -> Int {
   marked
 }
 
-fn Store.copy_to_undo_log(self, tile: Tile, position: Size) {
+fn Store.copy_to_undo_log(self, tile: Tile, slot: Size) {
   (_, record) = @read_record(tile)
-  end = layout.undo_offset(@shape) + position * record.size
+  end = layout.slot_offset(@shape, slot)
   @check_end(end)
   @file.write_at(end, record)
 }
