@@ -20,7 +20,7 @@ pub fn FactorFile.of(take store: Store) -> FactorFile {
 }
 
 pub spec fn FactorFile.was_tile_read(self, tile: Tile) -> Bool {
-  has_read_piece(@store.header, tile)
+  has_read_record(@store.header, tile, must_be_finished: true)
 }
 
 pub spec fn FactorFile.was_read(self) -> Bool { has_read_factor(@store.header) }

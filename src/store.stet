@@ -1,5 +1,5 @@
 // An open matrix file. Whatever is read from it is checked against its checksums.
-part factor_file, joined_files, undo_log
+part confirmation, factor_file, joined_files, undo_log
 
 import io
 import ./blocks { Block }
@@ -298,97 +298,6 @@ pub fn Store.read_block(self, tile: Tile) -> Block {
 
   (label, record) = @read_record(tile)
   Block(tile, label.stamp, layout.decode_numbers(record[..layout.numbers_size(@shape)]))
-}
-
-// Whether the bytes in this tile's place have been read, and were an intact piece of the factor.
-spec fn has_read_piece(header: Header, tile: Tile) -> Bool {
-  any io.File.read_exact(_, at, _) returned found {
-    header.shape.has(tile)
-      and at == layout.record_offset(header.shape, tile)
-      and found is some(record)
-      and layout.check_record(header, record) is some(label)
-      and label.tile == tile
-      and label.stamp is :finished
-  }
-}
-
-pub spec fn has_read_factor(header: Header) -> Bool {
-  every tile: Tile {
-    if header.shape.has(tile) { has_read_piece(header, tile) }
-  }
-}
-
-// Whether the bytes in this tile's place have been read, and were an intact record of this table.
-spec fn has_read_record(header: Header, tile: Tile) -> Bool {
-  any io.File.read_exact(_, at, _) returned found {
-    header.shape.has(tile)
-      and at == layout.record_offset(header.shape, tile)
-      and found is some(record)
-      and layout.check_record(header, record) is some(label)
-      and label.tile == tile
-  }
-}
-
-spec fn has_read_records(header: Header) -> Bool {
-  every tile: Tile {
-    if header.shape.has(tile) { has_read_record(header, tile) }
-  }
-}
-
-pub spec fn has_read_enough(header: Header, outcome: Outcome) -> Bool {
-  match outcome {
-    :factored => has_read_factor(header)
-    :impossible(_) => has_read_records(header)
-    :unfinished(_, _) => true
-  }
-}
-
-// Fails unless the file still bears out what its stamps, or a run, have said. Stamps can't show
-// damage to the numbers, so a final answer takes a reading of the whole file.
-pub fn Store.confirm(self, outcome: Outcome) {
-  claim if succeeds {
-    has_read_enough(@header, outcome) and Store.check_header returned _
-  }
-
-  match outcome {
-    :factored => @check_factor()
-    :impossible(_) => {
-      @check_records()
-      if @progress().outcome() != outcome { fail Damaged.changed }
-    }
-    :unfinished(_, _) => {}
-  }
-
-  @check_not_removed()
-  @check_header()
-}
-
-fn Store.check_records(self) {
-  claim if succeeds { has_read_records(@header) }
-
-  for row in 0..@shape.tiles_per_side() {
-    for column in 0..row + 1 {
-      invariant every seen: Tile {
-        if (seen.row, seen.column) < (row, column) { has_read_record(@header, seen) }
-      }
-
-      _ = @read_record(Tile { row, column })
-    }
-  }
-}
-
-fn Store.check_factor(self) {
-  claim if succeeds { has_read_factor(@header) }
-
-  for row in 0..@shape.tiles_per_side() {
-    for column in 0..row + 1 {
-      invariant every seen: Tile {
-        if (seen.row, seen.column) < (row, column) { has_read_piece(@header, seen) }
-      }
-
-      _ = @read_piece(Tile { row, column })
-    }
-  }
 }
 
 // Passes on each row of the factor, up to and including the diagonal. A whole row of tiles may not
