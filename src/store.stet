@@ -1,5 +1,6 @@
-// An open matrix file. Whatever is read from it is checked against its checksums.
-part confirmation, factor_file, joined_files, undo_log
+// An open matrix file. Whatever is read from it is checked against its checksums. This file opens
+// it and reads its records, and each part has one other job.
+part confirmation, factor_file, factor_rows, joined_files, kept_ridge, mixtures, stamps, undo_log
 
 import io
 import ./blocks { Block }
@@ -24,15 +25,6 @@ pub Damaged is Shown {
       :two_ridges => "the file is damaged: its parts were factored with different --ridge amounts"
       :changed => "the file is damaged: another program changed it during this run"
     }
-  }
-}
-
-// The work in a file can't be undone, so it can't go on with another ridge.
-pub data OtherRidge { begun_with: Ridge }
-
-pub OtherRidge is Shown {
-  fn text(self) -> LogLine {
-    "factoring began with --ridge {@begun_with}; give that to go on, or import the table again"
   }
 }
 
@@ -80,22 +72,6 @@ pub fn open_to_edit(path: Path, ridge: Ridge = no_ridge) -> Store {
   store.with_ridge(ridge)
 }
 
-// The stamps decide whether work has begun, since the labels may show a batch that will be undone.
-fn Store.check_ridge(self, asked: Ridge) {
-  // A file's ridge only changes if no tile has been worked on.
-  claim if succeeds and asked != @header.ridge {
-    any Store.progress(_) returned found {
-      every tile: Tile {
-        if found.stamps.has(tile) { found.stamps.at(tile) == :updated(0) }
-      }
-    }
-  }
-
-  if asked != @header.ridge and not @progress().is_untouched() {
-    fail OtherRidge { begun_with: @header.ridge }
-  }
-}
-
 fn Store.of(take file: io.File, take twin: io.File? = none) -> Store {
   claim never uses files except [files.read]
   claim every contents: List<u8> {
@@ -127,56 +103,6 @@ fn Store.of(take file: io.File, take twin: io.File? = none) -> Store {
   store
 }
 
-fn Store.with_ridge(take self, ridge: Ridge) -> Store {
-  Store { ..self, header: Header { ..@header, ridge } }
-}
-
-// Returns the ridge on the labels, among the tiles and in the undo log, and fails if one has
-// another ridge or is another table's. A recovery would take that for a torn one, and so hide the
-// mixture. A label that's really torn is left to whatever reads it.
-fn Store.check_labels(self) -> Ridge {
-  claim every contents: List<u8> {
-    if succeeds and io.holds(@file.name, contents) {
-      saved.is_one_table(@header, contents) and saved.has_one_ridge(@shape, contents, result)
-    }
-  }
-
-  var found: Ridge? = none
-  for position in 0..@shape.tile_count() + @undo_slots() {
-    invariant every seen in 0..position, contents: List<u8> {
-      if io.holds(@file.name, contents) { not saved.is_foreign(@header, contents, seen) }
-    }
-
-    invariant every seen in 0..position, contents: List<u8> {
-      if io.holds(@file.name, contents) and saved.ridge_at(@shape, contents, seen) is some(ridge) {
-        found == ridge
-      }
-    }
-
-    label = @bytes_at(layout.label_offset_after(@shape, position), layout.label_size)
-    if layout.table_of_label(label) is some(id) and id != @header.table_id { fail Damaged.mixed }
-    if layout.ridge_of_label(label) is some(ridge) {
-      if found is some(earlier) and earlier != ridge { fail Damaged.two_ridges }
-      found = ridge
-    }
-  }
-
-  found else no_ridge
-}
-
-// A copy over the file begins with the header, which no run ever writes.
-fn Store.check_header(self) {
-  claim if succeeds {
-    last io.File.read_exact(_, at, _) returned found
-      and at == 0
-      and found is some(bytes)
-      and layout.decode_header(bytes) == @header.as_imported()
-  }
-
-  page = @bytes_at(0, layout.page_size)
-  if layout.decode_header(page) != @header.as_imported() { fail Damaged.changed }
-}
-
 fn Store.check_not_removed(self) {
   if @twin is some(twin) { removals.check_has_name(twin) }
 }
@@ -198,92 +124,6 @@ fn Store.record_of(self, tile: Tile) -> List<u8> {
   @bytes_at(layout.record_offset(@shape, tile), layout.record_size(@shape))
 }
 
-// Reads every tile's stamp. A tile that's in the undo log has the stamp that it will go back to.
-pub fn Store.progress(self) -> Progress {
-  claim never uses files except [files.read]
-  claim if succeeds { result.stamps.rows.size == @shape.tiles_per_side() }
-
-  // Each stamp is the one on the record that its tile resumes from.
-  claim every contents: List<u8>, tile: Tile {
-    if succeeds and io.holds(@file.name, contents) and @shape.has(tile) {
-      record = saved.record_of(@header, contents, tile)
-      saved.is_stamped(@header, record, tile, result.stamps.at(tile))
-    }
-  }
-
-  undone = @stamps_in_undo_log()
-  var stamps = Triangle.filled(@shape.tiles_per_side(), Stamp.updated(0))
-  for row in 0..@shape.tiles_per_side() {
-    for column in 0..row + 1 {
-      invariant every other: Tile {
-        if stamps.has(other) { stamps.at(other).suits(other) }
-      }
-
-      invariant every contents: List<u8>, seen: Tile {
-        if io.holds(@file.name, contents) and (seen.row, seen.column) < (row, column) {
-          saved.is_stamped(@header, saved.record_of(@header, contents, seen), seen, stamps.at(seen))
-        }
-      }
-
-      tile = Tile { row, column }
-      stamp = undone.get(tile) else @stamp_in_place(tile)
-      if not stamp.suits(tile) { panic("a stamp is checked when it's read") }
-
-      stamps.set(tile, stamp)
-    }
-  }
-
-  Progress.of(stamps)
-}
-
-fn Store.stamp_in_place(self, tile: Tile) -> Stamp {
-  claim every contents: List<u8> {
-    if succeeds and io.holds(@file.name, contents) {
-      saved.is_stamped(@header, saved.in_place(@shape, contents, tile), tile, result)
-    }
-  }
-
-  @label_in_place(tile).stamp
-}
-
-fn Store.label_in_place(self, tile: Tile) -> Label {
-  bytes = @bytes_at(layout.label_offset(@shape, tile), layout.label_size)
-  label_of(tile, layout.decode_label(@header, bytes))
-}
-
-fn Store.stamps_in_undo_log(self) -> Map<Tile, Stamp> {
-  claim every contents: List<u8> {
-    if succeeds and io.holds(@file.name, contents) {
-      saved.has_stamps_of_log(@header, contents, saved.slots(@shape, contents), result)
-    }
-  }
-
-  var stamps = Map<Tile, Stamp>()
-  for slot in 0..@undo_slots() {
-    invariant every contents: List<u8> {
-      if io.holds(@file.name, contents) { saved.has_stamps_of_log(@header, contents, slot, stamps) }
-    }
-
-    if layout.check_record(@header, @read_undo_slot(slot)) is some(label) {
-      stamps[label.tile] = label.stamp
-    }
-  }
-
-  stamps
-}
-
-fn Store.undo_slots(self) -> Size { layout.undo_slots(@shape, @file.size()) }
-
-fn Store.read_undo_slot(self, slot: Size) -> List<u8> {
-  claim every contents: List<u8> {
-    if succeeds and io.holds(@file.name, contents) {
-      result == saved.in_log(@shape, contents, slot)
-    }
-  }
-
-  @bytes_at(layout.slot_offset(@shape, slot), layout.record_size(@shape))
-}
-
 pub fn Store.read_block(self, tile: Tile) -> Block {
   claim if succeeds { result.tile == tile }
 
@@ -298,31 +138,6 @@ pub fn Store.read_block(self, tile: Tile) -> Block {
 
   (label, record) = @read_record(tile)
   Block(tile, label.stamp, layout.decode_numbers(record[..layout.numbers_size(@shape)]))
-}
-
-// Passes on each row of the factor, up to and including the diagonal. A whole row of tiles may not
-// fit in memory, so its tiles are checked one at a time, and then read again a line at a time.
-pub fn Store.each_row<E>(self, visit: fn([F64]) fails E) fails E | io.Error | Damaged {
-  for tile_row in 0..@shape.tiles_per_side() {
-    checked = List.filled_by(tile_row + 1, column => @read_piece(Tile { row: tile_row, column }))
-    first = checked[0].tile
-    for line in 0..@shape.rows_in(first) {
-      numbers = checked.flat_map(piece => @read_line(piece, line))
-      visit(numbers[..@shape.first_row(first) + line + 1])
-    }
-  }
-}
-
-fn Store.read_piece(self, tile: Tile) -> Piece {
-  Piece.of(@header, tile, @record_of(tile)) else fail Damaged.bad_tile(tile)
-}
-
-fn Store.read_line(self, piece: Piece, line: Size) -> List<F64> {
-  claim before layout.decode_numbers(bytes) { piece.has_line(line, bytes) }
-
-  bytes = @bytes_at(layout.line_offset(@shape, piece.tile, line), layout.line_size(@shape))
-  if not piece.has_line(line, bytes) { fail Damaged.bad_tile(piece.tile) }
-  layout.decode_numbers(bytes)
 }
 
 fn Store.read_record(self, tile: Tile) -> (Label, List<u8>) {

@@ -268,3 +268,15 @@ fn Store.drop_undo_log(self, end: Int) {
 fn Store.check_end(self, end: Int) {
   if @file.size() != end { fail Damaged.changed }
 }
+
+fn Store.undo_slots(self) -> Size { layout.undo_slots(@shape, @file.size()) }
+
+fn Store.read_undo_slot(self, slot: Size) -> List<u8> {
+  claim every contents: List<u8> {
+    if succeeds and io.holds(@file.name, contents) {
+      result == saved.in_log(@shape, contents, slot)
+    }
+  }
+
+  @bytes_at(layout.slot_offset(@shape, slot), layout.record_size(@shape))
+}
