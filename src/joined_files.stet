@@ -1,5 +1,8 @@
-// Tells another matrix file that's been joined to this one's end from an undo log, which a recovery
-// would cut off.
+// Keeps a run from cutting off another matrix file that's been joined to this one's end, where the
+// undo log goes. It can get there in three ways, and each has a check here:
+// - It was joined to the whole file, so its header comes after the tiles.
+// - It was joined to a file that had been cut short, so its header is among the tiles.
+// - It's joined during the run.
 part of store
 
 // A crash can end the log at any byte, so the other file's header could be anywhere in it.
@@ -31,6 +34,17 @@ fn Store.check_nothing_is_joined(self) {
 
     offset += 1 + skipped
   }
+}
+
+// Such a file only seems to have an undo log. The other's bytes stand where its last labels should
+// be, so reading the stamps fails.
+fn Store.check_not_joined_after_a_cut(self) {
+  if @size_when_opened > layout.undo_offset(@shape) { _ = @progress() }
+}
+
+// This comes before each change to the file's end, with the size that the run last left.
+fn Store.check_nothing_was_added(self, expected_size: Int) {
+  if @file.size() != expected_size { fail Damaged.changed }
 }
 
 // If a header begins soon after `offset`, the page's worth of bytes there has its signature.

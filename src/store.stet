@@ -65,9 +65,7 @@ pub fn open_to_edit(path: Path, ridge: Ridge = no_ridge) -> Store {
   file.lock(wait: 0s)
   store = Store.of(file, twin)
   store.check_ridge(ridge)
-
-  // A file that was cut short and then joined to another only seems to have a log. Its stamps tell.
-  if store.size_when_opened > layout.undo_offset(store.shape) { _ = store.progress() }
+  store.check_not_joined_after_a_cut()
   store.roll_back()
   store.with_ridge(ridge)
 }

@@ -242,7 +242,7 @@ fn Store.mark_rollback(self) -> Int {
   }
 
   marked = layout.marked_size(@size_when_opened)
-  @check_end(@size_when_opened)
+  @check_nothing_was_added(@size_when_opened)
   @file.resize(marked)
   marked
 }
@@ -250,7 +250,7 @@ fn Store.mark_rollback(self) -> Int {
 fn Store.copy_to_undo_log(self, tile: Tile, slot: Size) {
   (_, record) = @read_record(tile)
   end = layout.slot_offset(@shape, slot)
-  @check_end(end)
+  @check_nothing_was_added(end)
   @file.write_at(end, record)
 }
 
@@ -259,14 +259,9 @@ fn Store.write_in_place(self, tile: Tile, record: [u8]) {
 }
 
 fn Store.drop_undo_log(self, end: Int) {
-  @check_end(end)
+  @check_nothing_was_added(end)
   @file.resize(layout.undo_offset(@shape))
   @sync()
-}
-
-// What another program adds to the file during a run mustn't be written over or cut off.
-fn Store.check_end(self, end: Int) {
-  if @file.size() != end { fail Damaged.changed }
 }
 
 fn Store.undo_slots(self) -> Size { layout.undo_slots(@shape, @file.size()) }
