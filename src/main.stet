@@ -12,10 +12,9 @@ import ./engine { Event }
 import ./layout
 import ./new_file
 import ./progress { Outcome }
-import ./removals { Removed }
 import ./ridge { Ridge, no_ridge }
 import ./singular { NearlySingular }
-import ./store { Damaged, FactorFile, OtherRidge, Store }
+import ./store { Damaged, FactorFile, OtherRidge, Removed, Store }
 import ./tiles { Length }
 
 // Once a matrix file exists, only a batch behind the undo log, or its rollback, can change it.

@@ -1,13 +1,14 @@
 // An open matrix file. Whatever is read from it is checked against its checksums. This file opens
 // it and reads its records, and each part has one other job.
-part confirmation, factor_file, factor_rows, joined_files, kept_ridge, mixtures, stamps, undo_log
+part confirmation, factor_file, factor_rows, joined_files, kept_ridge, mixtures, removals
+part stamps, undo_log
 
+import file_details
 import io
 import ./blocks { Block }
 import ./layout { Header, Label }
 import ./pieces { Piece }
 import ./progress { Outcome, Progress, Stamp }
-import ./removals { Removed }
 import ./ridge { Ridge, no_ridge }
 import ./saved
 import ./tiles { Shape, Tile, Triangle }
@@ -30,7 +31,7 @@ pub Damaged is Shown {
 
 pub type Store {
   file: io.File,
-  twin: io.File?,  // the same file, opened just to read, if it's being edited
+  removal_watch: io.File?,  // only if it's being edited (removals.stet)
   size_when_opened: Size,
   pub readonly header: Header,
   pub readonly shape: Shape,
@@ -61,16 +62,16 @@ pub fn open_to_edit(path: Path, ridge: Ridge = no_ridge) -> Store {
   claim if succeeds { result.header.ridge == ridge }
 
   file = io.open_to_write(path, create: false)
-  twin = removals.open_twin(file, path)
+  removal_watch = open_removal_watch(file, path)
   file.lock(wait: 0s)
-  store = Store.of(file, twin)
+  store = Store.of(file, removal_watch)
   store.check_ridge(ridge)
   store.check_not_joined_after_a_cut()
   store.roll_back()
   store.with_ridge(ridge)
 }
 
-fn Store.of(take file: io.File, take twin: io.File? = none) -> Store {
+fn Store.of(take file: io.File, take removal_watch: io.File? = none) -> Store {
   claim never uses files except [files.read]
   claim every contents: List<u8> {
     if succeeds and io.holds(result.file.name, contents) {
@@ -94,23 +95,11 @@ fn Store.of(take file: io.File, take twin: io.File? = none) -> Store {
   header = layout.decode_header(bytes) else fail Damaged.bad_header
   size_when_opened = file.size()
   if size_when_opened < layout.undo_offset(header.shape) { fail Damaged.cut_short }
-  unchecked = Store { file, twin, size_when_opened, header, shape: header.shape }
+  unchecked = Store { file, removal_watch, size_when_opened, header, shape: header.shape }
   ridge = unchecked.check_labels()
   store = unchecked.with_ridge(ridge)
   store.check_nothing_is_joined()
   store
-}
-
-fn Store.check_not_removed(self) {
-  if @twin is some(twin) { removals.check_has_name(twin) }
-}
-
-// A sync saves the whole file, whichever handle asks. But if the file has been removed, one through
-// the handle that writes makes the runtime print warnings that are meant for a programmer.
-fn Store.sync(self) {
-  handle = if @twin is some(twin) { twin } else { @file }
-  handle.sync() catch io.Error { reason: :missing, .. } { fail Removed {} }
-  @check_not_removed()
 }
 
 fn Store.bytes_at(self, offset: Int, size: Size) -> List<u8> {
