@@ -59,10 +59,6 @@ pub type Progress { pub readonly stamps: Triangle<Stamp> }
     if @stamps.has(tile) { @stamps.at(tile).suits(tile) }
   }
 
-pub fn Progress.untouched(tiles_per_side: Length) -> Progress {
-  Progress { stamps: Triangle.filled(tiles_per_side, Stamp.updated(0)) }
-}
-
 // Takes up the stamps that an earlier run left.
 pub fn Progress.of(take stamps: Triangle<Stamp>) -> Progress {
   proved require every tile: Tile {

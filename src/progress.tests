@@ -1,5 +1,9 @@
 fn tile(row: Index, column: Index) -> Tile { Tile { row, column } }
 
+fn untouched(tiles_per_side: Length) -> Progress {
+  Progress.of(Triangle.filled(tiles_per_side, Stamp.updated(0)))
+}
+
 fn ready_operations(progress: Progress) -> List<Operation> {
   var ready = List<Operation>()
   for row in 0..progress.stamps.rows.size {
@@ -16,7 +20,7 @@ fn usual_stamp(operation: Operation) -> Stamp {
 }
 
 test "at first only the top left tile is ready" {
-  progress = Progress.untouched(3)
+  progress = untouched(3)
   expect ready_operations(progress) == [Operation { target: tile(0, 0), step: 0 }]
   expect progress.outcome() == :unfinished(0, 10)
 }
@@ -24,7 +28,7 @@ test "at first only the top left tile is ready" {
 test "in any order of ready operations, each tile gets its steps once, from left to right" (
   choices: [u8; 20],
 ) {
-  var progress = Progress.untouched(4), steps = Map<Tile, List<Int>>()
+  var progress = untouched(4), steps = Map<Tile, List<Int>>()
   for done, choice in choices {
     expect progress.outcome() == :unfinished(done, 20)
     ready = ready_operations(progress)

@@ -23,7 +23,7 @@ test "a tile that's used twice is read once" {
 }
 
 test "an operation that isn't ready is passed over, though its tiles are in memory" {
-  var schedule = Schedule(Progress.untouched(2), 3)
+  var schedule = Schedule(Progress.of(Triangle.filled(2, Stamp.updated(0))), 3)
   for place in [tile(1, 0), tile(1, 1)] { schedule.set_held(place, true) }
   expect schedule.next_operation()?.target == tile(0, 0)
 }

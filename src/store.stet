@@ -48,7 +48,7 @@ pub fn open_to_read(path: Path) -> Store {
 }
 
 // Takes the file for this process alone, and undoes a batch that an earlier run didn't complete.
-pub fn open_to_edit(path: Path, ridge: Ridge = no_ridge) -> Store {
+pub fn open_to_edit(path: Path, ridge: Ridge) -> Store {
   claim never uses files except [files.read, io.open_to_write, io.File.lock, Store.roll_back]
   claim before io.open_to_write(_, create: may_create) { not may_create }
   claim if succeeds { Store.roll_back returned _ }

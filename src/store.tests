@@ -61,7 +61,7 @@ test "a file that's cut short is refused" {
 // nothing.
 fn overwrite_two() {
   (first, second) = (Block(below, :finished, [1.0; 4]), Block(last, :updated(1), [2.0; 4]))
-  open_to_edit("m").overwrite([first, second])
+  open_to_edit("m", no_ridge).overwrite([first, second])
 }
 
 test "overwriting changes the tiles and their stamps, and leaves no undo log" {
@@ -117,7 +117,7 @@ test "a file with work from two ridges is refused, even if one is only in the un
   (first, second) = each((quarter, no_ridge), (no_ridge, quarter), (quarter, Ridge { bits: 1 }))
   plant(1, below, first)
   plant(each(2, 3), last, second)
-  expect open_to_edit("m") fails Damaged.two_ridges
+  expect open_to_edit("m", no_ridge) fails Damaged.two_ridges
 }
 
 test "wherever the power fails, a batch is all there or not there at all" {
@@ -136,7 +136,7 @@ test "wherever the power fails, a batch is all there or not there at all" {
   Disk.restart(each(0..10))
 
   foreseen = open_to_read("m").progress().outcome()
-  expect open_to_edit("m").progress().outcome() == foreseen
+  expect open_to_edit("m", no_ridge).progress().outcome() == foreseen
   expect Fs.files["m"] == after or (Fs.files["m"] == before and not is_acknowledged)
 }
 
@@ -150,7 +150,7 @@ fn overwrite_first(path: Path, count: Size) {
   }
 
   for block in blocks[..count] { batch.push(block) }
-  open_to_edit(path).overwrite(batch)
+  open_to_edit(path, no_ridge).overwrite(batch)
 }
 
 test "wherever the power fails, a long batch is all there or not there at all" {
@@ -164,7 +164,7 @@ test "wherever the power fails, a long batch is all there or not there at all" {
   overwrite_first("m", count) catch _ {}
   Disk.restart(each(0..4))
 
-  _ = open_to_edit("m")
+  _ = open_to_edit("m", no_ridge)
   expect Fs.files["m"] == before or Fs.files["m"] == Fs.files["after"]
 }
 
@@ -175,7 +175,7 @@ fn cut_power_in_recovery() {
   changes = each(0..12)
   Disk.power_loss_after = changes
   var is_recovered = true
-  { _ = open_to_edit("m") } catch _ { is_recovered = false }
+  { _ = open_to_edit("m", no_ridge) } catch _ { is_recovered = false }
   if changes == 11 { expect is_recovered }  // So no step was left out.
 
   // Few of these both garble a tile and lose its copy.
@@ -184,7 +184,7 @@ fn cut_power_in_recovery() {
 
 fn expect_recovery_survives_a_power_cut() {
   cut_power_in_recovery()
-  store = open_to_edit("m")
+  store = open_to_edit("m", no_ridge)
   (first, second) = (store.read_block(below), store.read_block(last))
   if first.stamp is :finished {
     expect first.numbers == [1.0; 4] and second == Block(last, :updated(1), [2.0; 4])
@@ -214,7 +214,7 @@ test "a log that was never synced is synced before a tile is put back from it" {
 
   // The damage sets off a rollback, which mustn't put the other tile at risk.
   cut_power_in_recovery()
-  expect open_to_edit("m").read_block(last).numbers == [33.0, 0.0, 0.0, 0.0]
+  expect open_to_edit("m", no_ridge).read_block(last).numbers == [33.0, 0.0, 0.0, 0.0]
 }
 
 fn with_failing_sync(
@@ -238,7 +238,7 @@ test "a kill, a failed sync in the recovery, and a power cut in the next, loses 
   overwrite_two()
   with Fs, Disk, FileInfo, FileControl = Disk.at_snapshot() {
     // A recovery syncs at most three times.
-    with_failing_sync(each(0..3), () => { _ = open_to_edit("m") })
+    with_failing_sync(each(0..3), () => { _ = open_to_edit("m", no_ridge) })
     expect_recovery_survives_a_power_cut()
   }
 }
@@ -252,7 +252,7 @@ test "a torn tile is restored from the undo log, and a torn copy in the log is i
   bytes[5 * 4096] ^= 1
 
   expect open_to_read("m").progress().outcome() == :unfinished(0, 4)
-  _ = open_to_edit("m")
+  _ = open_to_edit("m", no_ridge)
   expect Fs.files["m"] == intact
 }
 
@@ -274,8 +274,8 @@ test "with no room for the undo log, no tile is touched" {
 
 test "nobody else can open a file that's being edited" {
   create_sample()
-  editor = open_to_edit("m")
-  expect open_to_edit("m") fails io.Error { reason: :busy, .. }
+  editor = open_to_edit("m", no_ridge)
+  expect open_to_edit("m", no_ridge) fails io.Error { reason: :busy, .. }
   expect open_to_read("m") fails io.Error { reason: :busy, .. }
   _ = take editor
   expect open_to_read("m") succeeds
@@ -300,10 +300,10 @@ test "wherever the power fails, a tile whose numbers spell a header is recovered
   after = Block(below, :finished, List.filled(32 * 32, 1.0))
   Disk.garbles_torn_writes = true
   Disk.power_loss_after = each(0..12)
-  open_to_edit("m").overwrite([after]) catch _ {}
+  open_to_edit("m", no_ridge).overwrite([after]) catch _ {}
   Disk.restart(each(0..10))
 
-  recovered = open_to_edit("m").read_block(below)
+  recovered = open_to_edit("m", no_ridge).read_block(below)
   expect recovered == before or recovered == after
 }
 
@@ -312,6 +312,6 @@ test "added bytes that have no header are taken for a torn undo log" {
   intact = copy Fs.files["m"]
   added = each(List.filled(9000, u8(0)), List.filled(4097, u8(7)), copy intact[..4000])
   Fs.files["m"].extend(added)
-  _ = open_to_edit("m")
+  _ = open_to_edit("m", no_ridge)
   expect Fs.files["m"] == intact
 }

@@ -1,6 +1,7 @@
 import system { FakeDisk }
 import ./engine
 import ./new_file
+import ./ridge { no_ridge }
 import ./textbook { Matrix }
 import ./tiles { Shape }
 
@@ -10,7 +11,7 @@ const rows = 21
 
 fn factored(matrix: Matrix, side: Length) -> FactorFile {
   new_file.create("m", Shape { rows: matrix.size, side }, row => copy matrix[row][..=row])
-  opened = store.open_to_edit("m")
+  opened = store.open_to_edit("m", no_ridge)
   expect engine.factor(opened, 100, _ => {}) == :factored
   FactorFile.of(opened)
 }
