@@ -85,86 +85,87 @@ pub fn solve(file: FactorFile, edit vectors: Batch, edit strips: Strips) {
   // Damage outranks a nearly singular row, even if it's further down.
   claim if fails NearlySingular(_) { file.was_read() and store.Store.check_header returned _ }
 
-  var search = Search(file.shape.side)
-  substitute(
-    file,
-    edit vectors,
-    edit strips,
-    is_upward: false,
-    (tile, numbers) => search.add(tile, numbers),
-  )
-  if search.found is some(refusal) {
+  strips.resize(vectors.size)
+  if undo_factor(file, edit vectors, edit strips) is some(refusal) {
     file.check_header()
     fail refusal
   }
 
-  substitute(file, edit vectors, edit strips, is_upward: true, (_, _) => {})
+  undo_mirror_image(file, edit vectors, edit strips)
 }
 
-// Going down undoes the factor, and going up undoes its mirror image. With its rows and columns in
-// reverse order, that is lower triangular too, so the same kernels do both. `visit` is shown each
-// tile as it's used.
-fn substitute(
-  file: FactorFile,
-  edit vectors: Batch,
-  edit strips: Strips,
-  is_upward: Bool,
-  visit: fn(Tile, [F64]),
-) {
-  claim if succeeds and not is_upward { file.was_read() }
+// Substitutes from the top down. That takes the tiles in the file's order, so the same reading
+// finds the first nearly singular row, which it returns.
+fn undo_factor(file: FactorFile, edit vectors: Batch, edit strips: Strips) -> NearlySingular? {
+  claim if succeeds { file.was_read() }
 
-  (side, last) = (file.shape.side, file.shape.tiles_per_side() - 1)
-  strips.resize(vectors.size)
+  side = file.shape.side
+  var search = Search(side)
   edit target = strips.target
   edit source = strips.source
-  for step in 0..last + 1 {
+  for row in 0..file.shape.tiles_per_side() {
     invariant every seen: Tile {
-      if not is_upward and seen.row < step { file.was_tile_read(seen) }
+      if seen.row < row { file.was_tile_read(seen) }
     }
 
-    row = if is_upward { last - step } else { step }
     target.load(vectors, row)
-    if is_upward { target.numbers.reverse() }
-
-    for earlier in 0..step {
+    for column in 0..row {
       invariant every seen: Tile {
-        if not is_upward and seen.row == step and seen.column < earlier { file.was_tile_read(seen) }
+        if seen.row == row and seen.column < column { file.was_tile_read(seen) }
       }
 
-      column = if is_upward { last - earlier } else { earlier }
       source.load(vectors, column)
-      if is_upward { source.numbers.reverse() }
-
-      tile = Tile { row: max(row, column), column: min(row, column) }
-      numbers = tile_to_undo(file, tile, is_upward)
-      visit(tile, numbers)
-      kernels.subtract_product(edit target.numbers, source.numbers, numbers, side)
+      tile = file.read_tile(Tile { row, column })
+      search.add(Tile { row, column }, tile)
+      kernels.subtract_product(edit target.numbers, source.numbers, tile, side)
     }
 
-    diagonal = tile_to_undo(file, Tile { row, column: row }, is_upward)
-    visit(Tile { row, column: row }, diagonal)
+    diagonal = read_divisor(file, row)
+    search.add(Tile { row, column: row }, diagonal)
     kernels.solve(edit target.numbers, diagonal, side)
-    if is_upward { target.numbers.reverse() }
+    target.store(edit vectors, row)
+  }
+
+  search.found
+}
+
+// Substitutes from the bottom up. With its rows and columns in reverse order, the mirror image is
+// lower triangular too, so the same kernels serve if the strips are reversed as well.
+fn undo_mirror_image(file: FactorFile, edit vectors: Batch, edit strips: Strips) {
+  side = file.shape.side
+  edit target = strips.target
+  edit source = strips.source
+  for row in reverse 0..file.shape.tiles_per_side() {
+    target.load(vectors, row)
+    target.numbers.reverse()
+    for column in reverse row + 1..file.shape.tiles_per_side() {
+      source.load(vectors, column)
+      source.numbers.reverse()
+      tile = reversed_mirror_image(file.read_tile(Tile { row: column, column: row }), side)
+      kernels.subtract_product(edit target.numbers, source.numbers, tile, side)
+    }
+
+    diagonal = reversed_mirror_image(read_divisor(file, row), side)
+    kernels.solve(edit target.numbers, diagonal, side)
+    target.numbers.reverse()
     target.store(edit vectors, row)
   }
 }
 
-fn tile_to_undo(file: FactorFile, tile: Tile, is_upward: Bool) -> List<F64> {
-  side = file.shape.side
+// Reads a tile of the diagonal, and puts ones on its padding's diagonal. Dividing by the zeros
+// there would make NaNs, which would spread to the rows above.
+fn read_divisor(file: FactorFile, tile_row: Index) -> List<F64> {
+  (tile, side) = (Tile { row: tile_row, column: tile_row }, file.shape.side)
   var numbers = file.read_tile(tile)
-
-  // Dividing by the padding's zeros would make NaNs, which would spread to the rows above.
-  if tile.is_diagonal() {
-    for row in file.shape.rows_in(tile)..side { numbers[row * side + row] = 1.0 }
-  }
-
-  if is_upward {
-    for row in 0..side {
-      for column in 0..row { numbers.swap(row * side + column, column * side + row) }
-    }
-
-    numbers.reverse()
-  }
-
+  for row in file.shape.rows_in(tile)..side { numbers[row * side + row] = 1.0 }
   numbers
+}
+
+fn reversed_mirror_image(take tile: List<F64>, side: Length) -> List<F64> {
+  for row in 0..side {
+    for column in 0..row { tile.swap(row * side + column, column * side + row) }
+  }
+
+  tile.reverse()
+  tile
 }
