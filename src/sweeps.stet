@@ -78,20 +78,15 @@ pub fn multiply(file: FactorFile, edit vectors: Batch, edit strips: Strips) {
 }
 
 // Replaces each vector b with the x for which the table times x is b. The table is the factor times
-// its mirror image, so this undoes one and then the other.
-pub fn solve(file: FactorFile, edit vectors: Batch, edit strips: Strips) {
+// its mirror image, so this undoes one and then the other. If the factor has a nearly singular row,
+// this returns the first, and the vectors are left half solved.
+pub fn solve(file: FactorFile, edit vectors: Batch, edit strips: Strips) -> NearlySingular? {
   claim if succeeds { file.was_read() }
 
-  // Damage outranks a nearly singular row, even if it's further down.
-  claim if fails NearlySingular(_) { file.was_read() and store.Store.check_header returned _ }
-
   strips.resize(vectors.size)
-  if undo_factor(file, edit vectors, edit strips) is some(refusal) {
-    file.check_header()
-    fail refusal
-  }
-
-  undo_mirror_image(file, edit vectors, edit strips)
+  refusal = undo_factor(file, edit vectors, edit strips)
+  if refusal is none { undo_mirror_image(file, edit vectors, edit strips) }
+  refusal
 }
 
 // Substitutes from the top down. That takes the tiles in the file's order, so the same reading

@@ -49,7 +49,7 @@ test "a solution is the textbook's, bit for bit, and the table times it is the v
   lower = factor_of(matrix)
   side = each_side()
   var batch = batch_of(vectors), strips = Strips(side)
-  solve(factored(matrix, side), edit batch, edit strips)
+  expect solve(factored(matrix, side), edit batch, edit strips) is none
   answers = vectors_in(batch)
   expect answers == vectors.map(vector => textbook.solve(lower, vector))
   expect textbook.is_near(textbook.times_mirror_image(answers, matrix), vectors)
