@@ -1,6 +1,11 @@
 // Turns a square table of numbers, separated by commas, into a matrix file.
+//
+// Rows are read a whole line at a time, unlike vectors (csv_vectors.stet). An import has no memory
+// allowance to keep to, and the whole line lets it judge a row's width before its cells, and skip
+// the cells that --lower ignores.
 import io
 import splitmix
+import ./cells
 import ./new_file
 import ./tiles { Length, Shape, max_rows }
 
@@ -50,7 +55,7 @@ fn Symmetry.check(edit self, row: Size, numbers: [F64]) {
 
 fn next_line(edit input: io.Reader) -> List<u8>? {
   while input.read_line() is some(line) {
-    if not line.trim().is_empty() { return line }
+    if not cells.is_blank(line) { return line }
   }
 
   none
@@ -63,11 +68,8 @@ fn parse_numbers(line: [u8], row: Size, count: Size) -> List<F64> {
   var numbers = List<F64>()
   for cell in line.split(',') {
     if numbers.size == count { break }
-    if cell.trim().to_float() is some(number) and number.is_finite() {
-      numbers.push(number)
-    } else {
-      fail BadTable.not_a_number(row + 1, numbers.size + 1)
-    }
+    number = cells.number_in(cell) else fail BadTable.not_a_number(row + 1, numbers.size + 1)
+    numbers.push(number)
   }
 
   numbers

@@ -1,6 +1,8 @@
 // Reads vectors, one to a line, spelled as the rows of a table are. It goes a cell at a time, since
-// a whole line could be longer than the memory allowance.
+// a whole line could be longer than the memory allowance. So it names a line's first fault from the
+// left.
 import io
+import ./cells
 import ./numerals { Numeral }
 import ./tiles { Length }
 
@@ -43,18 +45,19 @@ fn next_cell(edit input: io.Reader) -> Cell {
 
     // Nearly every cell is all in the buffer, and is quicker to read there.
     cell = if numeral.is_blank() {
-      text = buffered[..end].trim()
-      Cell { number: text.to_float(), is_blank: text.is_empty(), separator: buffered[end] }
+      number = cells.number_in(buffered[..end])
+      is_blank = number is none and cells.is_blank(buffered[..end])
+      Cell { number, is_blank, separator: buffered[end] }
     } else {
       numeral.add(buffered[..end])
-      Cell { number: numeral.to_float(), is_blank: false, separator: buffered[end] }
+      Cell { number: numeral.number(), is_blank: false, separator: buffered[end] }
     }
 
     input.skip(end + 1)
     return cell
   }
 
-  Cell { number: numeral.to_float(), is_blank: numeral.is_blank(), separator: none }
+  Cell { number: numeral.number(), is_blank: numeral.is_blank(), separator: none }
 }
 
 pub type Vectors { input: io.Reader, width: Length, count: Size }

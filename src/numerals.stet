@@ -1,4 +1,5 @@
 // Reads a cell of a CSV that arrives in pieces, in little memory however long it is.
+import ./cells
 
 // A tie between two neighboring floats has at most 768 significant digits. Past those, all that
 // affects the rounding is whether any digit isn't zero.
@@ -20,7 +21,7 @@ pub type Numeral {
 
 pub fn Numeral.new() -> Numeral { Numeral {} }
 
-pub fn Numeral.is_blank(self) -> Bool { @outline.trim().is_empty() }
+pub fn Numeral.is_blank(self) -> Bool { cells.is_blank(@outline) }
 
 // Whether it can't become a number, whatever follows.
 pub fn Numeral.is_hopeless(self) -> Bool { @outline.size > longest_outline.size }
@@ -49,11 +50,10 @@ fn Numeral.add_digit(edit self, digit: u8) {
   }
 }
 
-// Returns what `trim` and `to_float` would make of the whole cell.
-pub fn Numeral.to_float(self) -> F64? {
-  outline = @outline.trim()
-  if @is_hopeless() or outline.to_float() is none { return none }
-  sign = if outline.starts_with("-") { "-0" } else { "0" }
-  power = if outline.contains("e-") { @scale - @exponent } else { @scale + @exponent }
-  concat([sign, @digits, "e{power}"]).to_float()
+// Returns what `cells.number_in` would make of the whole cell.
+pub fn Numeral.number(self) -> F64? {
+  if @is_hopeless() or cells.number_in(@outline) is none { return none }
+  sign = if @outline.trim().starts_with("-") { "-0" } else { "0" }
+  power = if @outline.contains("e-") { @scale - @exponent } else { @scale + @exponent }
+  cells.number_in(concat([sign, @digits, "e{power}"]))
 }

@@ -3,7 +3,7 @@ fn read_in_two(cell: [u8], cut: Size) -> F64? {
   numeral.add(cell[..cut])
   numeral.add(cell[cut..])
   expect numeral.is_blank() == cell.trim().is_empty()
-  numeral.to_float()
+  numeral.number()
 }
 
 fn expect_as_if_whole(cell: [u8]) {

@@ -1,4 +1,5 @@
 // The amount that's added to each cell on a table's diagonal, before it's factored.
+import ./cells
 import ./tiles { Length }
 
 // The floats whose bits are below these are just the finite ones with no minus sign.
@@ -23,7 +24,7 @@ pub Ridge is FromText {
   misfit = "must be a finite number that's zero or more, such as 1e-8"
 
   fn read(text: Str) -> Ridge? {
-    amount = try text.trim().to_float()
+    amount = try cells.number_in(text)
     if amount == 0.0 { no_ridge } else { Ridge.from_bits(amount.bits()) }
   }
 }
