@@ -4,8 +4,8 @@
 // allowance to keep to, and the whole line lets it judge a row's width before its cells, and skip
 // the cells that --lower ignores.
 import io
-import splitmix
 import ./cells
+import ./hashes
 import ./new_file
 import ./tiles { Length, Shape, max_rows }
 
@@ -37,19 +37,18 @@ pub BadTable is Shown {
 // the part of each column that's above the diagonal.
 type Symmetry { column_hashes: List<u64> }
 
-// Each step is one to one, so a single number that differs always changes the final hash.
-fn extend_hash(hash: u64, number: F64) -> u64 {
-  unsigned_zero = if number == 0.0 { 0.0 } else { number }
-  splitmix.mix((hash +% splitmix.increment) ^ unsigned_zero.bits())
+// A -0 matches a 0 across the diagonal.
+fn bits_to_compare(number: F64) -> u64 {
+  if number == 0.0 { 0 } else { number.bits() }
 }
 
 fn Symmetry.check(edit self, row: Size, numbers: [F64]) {
   var row_hash = u64(0)
-  for number in numbers[..row] { row_hash = extend_hash(row_hash, number) }
+  for number in numbers[..row] { row_hash = hashes.extend(row_hash, bits_to_compare(number)) }
   if row_hash != @column_hashes[row] { fail BadTable.not_symmetric(row + 1) }
 
   for column in row + 1..numbers.size {
-    @column_hashes[column] = extend_hash(@column_hashes[column], numbers[column])
+    @column_hashes[column] = hashes.extend(@column_hashes[column], bits_to_compare(numbers[column]))
   }
 }
 

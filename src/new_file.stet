@@ -1,8 +1,8 @@
 // Makes a matrix file, a row at a time. The file appears whole or not at all, and never in place
 // of another.
 import io
-import splitmix
 import system
+import ./hashes
 import ./layout { Header, Label }
 import ./tiles { Index, Shape, Tile }
 
@@ -11,7 +11,7 @@ import ./tiles { Index, Shape, Tile }
 pub fn create<E>(path: Path, shape: Shape, row_of: fn(Index) -> List<F64> fails E | io.Error)
     fails E | io.Error {
   save_new_file(path, file => {
-    var hash = extend_hash(extend_hash(0, u64(shape.rows)), u64(shape.side))
+    var hash = hashes.extend(hashes.extend(0, u64(shape.rows)), u64(shape.side))
     var checksums = List<List<u32>>()
     for tile_row in 0..shape.tiles_per_side() {
       checksums.push(write_tile_row(file, shape, tile_row, edit hash, row_of))
@@ -23,9 +23,6 @@ pub fn create<E>(path: Path, shape: Shape, row_of: fn(Index) -> List<F64> fails 
     file.write_at(0, layout.encode_header(header))
   })
 }
-
-// Each step is one to one, so a single word that differs always changes the final hash.
-fn extend_hash(hash: u64, word: u64) -> u64 { splitmix.mix((hash +% splitmix.increment) ^ word) }
 
 // A whole row of tiles may not fit in memory, so each row of the matrix goes straight to the disk,
 // in one piece for each tile. Padding is written too, so that overwriting a tile needs no new
@@ -43,7 +40,7 @@ fn write_tile_row<E>(
   for line in 0..shape.side {
     row = tile_row * shape.side + line
     var numbers = if row < shape.rows { row_of(row) } else { [] }
-    for number in numbers { hash = extend_hash(hash, number.bits()) }
+    for number in numbers { hash = hashes.extend(hash, number.bits()) }
     numbers.grow_to(tiles.size * shape.side, 0.0)
     for column, tile in tiles {
       layout.encode_numbers(numbers[column * shape.side..][..shape.side], edit piece)
