@@ -25,7 +25,7 @@ pub fn create<E>(path: Path, shape: Shape, row_of: fn(Index) -> List<F64> fails 
 }
 
 // A whole row of tiles may not fit in memory, so each row of the matrix goes straight to the disk,
-// in one piece for each tile. Padding is written too, so that overwriting a tile needs no new
+// as one line of each tile. Padding is written too, so that overwriting a tile needs no new
 // space. Adds the numbers to `hash`, and returns each tile's checksum.
 fn write_tile_row<E>(
   file: io.File,
@@ -35,17 +35,17 @@ fn write_tile_row<E>(
   row_of: fn(Index) -> List<F64> fails E | io.Error,
 ) -> List<u32> fails E | io.Error {
   tiles = List.filled_by(tile_row + 1, column => Tile { row: tile_row, column })
-  piece_size = layout.line_size(shape)
-  var checksums = List.filled(tiles.size, u32(0)), piece = List.filled(piece_size, u8(0))
+  var checksums = List.filled(tiles.size, u32(0))
+  var line_bytes = List.filled(layout.line_size(shape), u8(0))
   for line in 0..shape.side {
     row = tile_row * shape.side + line
     var numbers = if row < shape.rows { row_of(row) } else { [] }
     for number in numbers { hash = hashes.extend(hash, number.bits()) }
     numbers.grow_to(tiles.size * shape.side, 0.0)
     for column, tile in tiles {
-      layout.encode_numbers(numbers[column * shape.side..][..shape.side], edit piece)
-      checksums[column] = layout.checksum(piece, checksums[column])
-      file.write_at(layout.line_offset(shape, tile, line), piece)
+      layout.encode_numbers(numbers[column * shape.side..][..shape.side], edit line_bytes)
+      checksums[column] = layout.checksum(line_bytes, checksums[column])
+      file.write_at(layout.line_offset(shape, tile, line), line_bytes)
     }
   }
 

@@ -1,4 +1,4 @@
-// Reads a cell of a CSV that arrives in pieces, in little memory however long it is.
+// Reads a cell of a CSV that arrives in chunks, in little memory however long it is.
 import ./cells
 
 // A tie between two neighboring floats has at most 768 significant digits. Past those, all that
@@ -26,8 +26,8 @@ pub fn Numeral.is_blank(self) -> Bool { cells.is_blank(@outline) }
 // Whether it can't become a number, whatever follows.
 pub fn Numeral.is_hopeless(self) -> Bool { @outline.size > longest_outline.size }
 
-pub fn Numeral.add(edit self, piece: [u8]) {
-  for byte in piece {
+pub fn Numeral.add(edit self, chunk: [u8]) {
+  for byte in chunk {
     if @is_hopeless() { return }
     mark = if byte.is_digit() { '0' } else if byte.is_space() { ' ' } else { byte.lower_ascii() }
     if not (mark is '0' | ' ' and @outline.last() == mark) { @outline.push(mark) }

@@ -1,12 +1,12 @@
 // How far each tile has come, and which operations that allows.
 //
 // A tile in column c of the tiles needs c updates, one from each earlier column, from left to
-// right. One more operation then turns it into a piece of the factor.
+// right. One more operation then turns it into a tile of the factor.
 import ./tiles { Index, Length, Tile, Triangle }
 
 pub type Stamp =
   | updated(count: Index)  // It has had the updates from the first `count` columns.
-  | finished               // It's a piece of the factor, and never changes again.
+  | finished               // It's a tile of the factor, and never changes again.
   | stuck(row: Index)      // It's on the diagonal, and this row of the matrix can't be factored.
 
 // Whether the tile is still as it was imported.

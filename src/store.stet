@@ -7,7 +7,7 @@ import file_details
 import io
 import ./blocks { Block }
 import ./layout { Header, Label }
-import ./pieces { Piece }
+import ./finished_tiles { FinishedTile }
 import ./progress { Outcome, Progress, Stamp }
 import ./ridge { Ridge, no_ridge }
 import ./saved

@@ -1,9 +1,9 @@
-// A piece of the factor that's been found intact. Its numbers aren't kept, but it can recognize
+// A tile of the factor that's been found intact. Its numbers aren't kept, but it can recognize
 // each of its lines when that's read again.
 import ./layout { Header }
 import ./tiles { Tile }
 
-pub type Piece {
+pub type FinishedTile {
   pub readonly header: Header,
   pub readonly tile: Tile,
   pub readonly record: ProofOnly<List<u8>>,
@@ -18,17 +18,17 @@ pub type Piece {
   }
 
 // Returns none unless the record is intact, finished, and this table's record of this tile.
-pub fn Piece.of(header: Header, tile: Tile, record: [u8]) -> Piece? {
-  claim if result is some(piece) { piece.tile == tile and piece.record == record }
+pub fn FinishedTile.of(header: Header, tile: Tile, record: [u8]) -> FinishedTile? {
+  claim if result is some(finished) { finished.tile == tile and finished.record == record }
 
   label = try layout.check_record(header, record)
   if label.tile != tile or label.stamp is not :finished { return none }
   line_checksums =
     List.filled_by(header.shape.side, line => layout.line_checksum(header.shape, record, line))
-  Piece { header, tile, record: proof_only(record), line_checksums }
+  FinishedTile { header, tile, record: proof_only(record), line_checksums }
 }
 
-pub fn Piece.has_line(self, line: Size, bytes: [u8]) -> Bool {
+pub fn FinishedTile.has_line(self, line: Size, bytes: [u8]) -> Bool {
   require line < @header.shape.side
 
   claim result == (layout.checksum(bytes) == layout.line_checksum(@header.shape, @record, line))
