@@ -54,14 +54,7 @@ spec fn is_log_dropped() -> Bool {
 pub fn Store.overwrite(self, blocks: [read Block]) {
   claim never uses files except [files.read, io.File.write_at, io.File.sync, io.File.resize]
 
-  // A tile is only overwritten once its old record is in the undo log, and the log is synced.
-  claim before Store.write_in_place(_, tile, _) {
-    Store.copy_to_undo_log(tile: tile) returned _
-      and after Store.copy_to_undo_log(_, _, _) returned _ { io.File.sync returned _ }
-  }
-
-  // The same holds of the bytes. What's at a place in the file has been read, written to the log
-  // and synced before anything is written there.
+  // A tile is only overwritten once its old record has been read, written to the log and synced.
   claim before io.File.write_at(_, at, new) {
     if at < layout.undo_offset(@shape) {
       is_logged(@header, at, new.size) and is_log_synced(@shape)
@@ -93,12 +86,8 @@ pub fn Store.overwrite(self, blocks: [read Block]) {
     at + record.size <= layout.undo_offset(@shape) + blocks.size * layout.record_size(@shape)
   }
 
-  // The log is kept until the new records are synced.
-  claim before Store.drop_undo_log(_, _) {
-    after Store.write_in_place(_, _, _) returned _ { io.File.sync returned _ }
-  }
-
-  // Nothing but the log is cut off, and that's the last change.
+  // The log is kept until the new records are synced. Nothing but the log is cut off, and that's
+  // the last change.
   claim before io.File.resize(_, size) { size == layout.undo_offset(@shape) and is_synced() }
   claim before io.File.write_at(_, _, _) { io.File.resize never called }
   claim if succeeds { is_log_dropped() }
