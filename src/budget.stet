@@ -47,14 +47,16 @@ pub fn capacity_for(shape: Shape, memory: Size) -> Capacity? {
   (memory - fixed_bytes(shape)) / bytes_per_held_tile(shape)
 }
 
-// A margin for short vectors, and for sharing out a batch among the cores.
 const spare_bytes_per_vector = 128
 
-// A sweep also has two strips, each with a tile's width of every vector.
+// A vector has its numbers in a slab (batches.stet), and a tile's width of them in each of a
+// sweep's two strips. It shares those blocks with the other vectors, so the rest is a margin: a
+// quarter, which is its share of the most that the allocator could round them up by, and some spare
+// bytes. Runs use little of that (slow/memory.py measures them). It's kept because users see these
+// figures, in how many vectors share a reading and in the least --memory that's accepted.
 fn bytes_per_vector(shape: Shape) -> Int {
-  allocated(shape.rows * layout.number_size)
-    + 2 * allocated(layout.line_size(shape))
-    + spare_bytes_per_vector
+  bytes = shape.rows * layout.number_size + 2 * layout.line_size(shape)
+  bytes + bytes / 4 + spare_bytes_per_vector
 }
 
 // Returns the memory that it takes to multiply or solve this many vectors at once.
