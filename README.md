@@ -1,13 +1,31 @@
 # cholesky
 
-Overwrites a huge symmetric matrix on disk with its Cholesky factor, tile by tile, in a small memory
-allowance. If a run is killed or the power fails, run it again: it goes on from the tiles it had
-saved, and ends with the same bytes as a run that was never interrupted. It can then multiply and
-solve with the factor where it lies.
+This program computes the Cholesky factor of a correlation table that's too large for memory, on a
+disk that has no room for a second copy of it.
 
-Build it with `stet build -o tmp/cholesky`, and put that on your PATH.
+The *Cholesky factor* of a symmetric table is a triangular matrix, with zeros above its diagonal,
+which gives the table back when it's multiplied by its mirror image (its transpose). Modelers want
+it for two jobs. Multiplying it by independent random draws gives draws that have the table's
+correlations, which is how a simulation makes risks move together. It also makes it quick to solve
+equations that have the table as their coefficients. A table whose correlations contradict each
+other has no factor, and the program then names the row where factoring became impossible.
 
-    $ printf '4,2,-2\n2,10,2\n-2,2,6\n' | cholesky import - table.chol --tile 2
+The program cuts the table into square *tiles*, and overwrites them with the factor, holding just a
+few in memory at a time. If a run is killed or the power fails, run it again. It goes on from the
+tiles that it had saved, and ends with the same bytes as a run that was never interrupted.
+
+## Getting started
+Build the program in the project's folder, put it on your PATH, and go to an empty folder.
+
+    $ stet build -o tmp/cholesky
+    $ export PATH="$PWD/tmp:$PATH"
+    $ cd "$(mktemp -d)"
+
+Import a table from CSV, factor it, and print the factor. **Factoring overwrites the imported
+table,** even if it turns out to have no factor.
+
+    $ printf '4,2,-2\n2,10,2\n-2,2,6\n' > table.csv
+    $ cholesky import table.csv table.chol --tile 2
     imported 3 by 3, in tiles of 2 by 2
     $ cholesky status table.chol
     unfinished: 0 of 4 operations done
@@ -17,18 +35,28 @@ Build it with `stet build -o tmp/cholesky`, and put that on your PATH.
     2,0,0
     1,3,0
     -1,1,2
+
+You can use the factor where it lies. Each line of the input is one vector, and gets one line in
+answer. `multiply` turns independent draws into correlated ones, and `solve` finds the vector that
+the table turns into yours.
+
     $ printf '1,1,1\n0.5,-1,2\n' | cholesky multiply table.chol -
     2,4,2
     1,-2.5,2.5
-    $ printf '2,28,20\n' | cholesky solve table.chol - --memory 1M
+    $ printf '2,28,20\n' | cholesky solve table.chol -
     1,2,3
+
+### If a table has no factor
+In this table, the first risk moves with both of the others, yet those two move against each other.
+
     $ printf '1,0.9,0.9\n0.9,1,-0.9\n0.9,-0.9,1\n' | cholesky import - bad.chol
     imported 3 by 3, in tiles of 3 by 3
     $ cholesky factor bad.chol
     impossible at row 3: the matrix isn't positive definite
 
-A table that comes from fewer observations than it has rows is singular. A small amount on its
-diagonal is the usual cure. Without one, this table would be impossible at row 2:
+A table that lists a risk twice, or comes from fewer observations than it has rows, is *singular*.
+The usual cure is to add a small amount to its diagonal, which `--ridge` does. Without one, this
+table would be impossible at row 2.
 
     $ printf '1,1\n1,1\n' | cholesky import - singular.chol
     imported 2 by 2, in tiles of 2 by 2
@@ -38,19 +66,26 @@ diagonal is the usual cure. Without one, this table would be impossible at row 2
     1.000000005,0
     0.999999995,0.00014142135571917907
 
+The amount is written as a cell is, and must be finite, and zero or more. The results have the same
+digits as if the sums had been imported. **Give the amount on every run of `factor`,** since no
+`--ridge` means `--ridge 0`. Once a run has saved any work, the file keeps to that run's amount, and
+`factor` refuses any other and names the one to give. The other commands need no amount.
+
+A row of the factor is *nearly singular* if any of its cells, ignoring sign, is more than a million
+times its diagonal cell. `solve` then prints no answer, and names the first such row. Import the
+table again, and factor it with `--ridge`. The other commands take such a factor as it is.
+
+## Commands
+Wherever a command takes a CSV, `-` means standard input.
+
 | Command | What it does |
 |-|-|
-| `import CSV MATRIX` | Makes a matrix file from a square table with no headings, or from standard input for `-`. `--tile ROWS` sets a tile's side (256). The table has to be exactly symmetric, unless `--lower` says to ignore the cells above the diagonal. |
-| `factor MATRIX` | Factors the file in place, or resumes. **The original matrix is gone afterward,** even if it has no factor. `--memory SIZE` sets the allowance (64M), which may differ from run to run. `--ridge AMOUNT` factors the table with that amount added to each cell on its diagonal. `--trace` prints each operation, and each tile that's read, saved or dropped. |
-| `status MATRIX` | Says whether it's factored, impossible or unfinished. It reads a factored or impossible file through, to check it for damage. |
-| `export MATRIX` | Prints the lower triangular factor as CSV. |
-| `multiply MATRIX CSV` | Prints the factor times each vector. Each line of the CSV, or of standard input for `-`, is one vector, and gets one line in answer. `--memory SIZE` sets the allowance (64M), for the vectors as well as the tiles. |
-| `solve MATRIX CSV` | Prints, for each vector b, the x for which the table that was factored, times x, gives b. Its input and `--memory` are those of `multiply`. |
-
-The exit code is 0 for success, 1 if the matrix has no factor, 2 for a bad option, table or
-vector, or a factor that's unfinished or too nearly singular to solve with, 3 if a file is missing,
-busy or can't be read or written, and 4 if it's damaged. It's 101 if a message or a trace can't be
-printed, or the program finds a fault of its own.
+| `import CSV MATRIX` | Makes a matrix file from a square table with no headings. `--tile ROWS` sets a tile's side (256). The table has to be exactly symmetric, unless `--lower` says to ignore the cells above the diagonal. |
+| `factor MATRIX` | Factors the file in place, or resumes. `--memory SIZE` sets the memory allowance (64M), which may differ from run to run. `--ridge AMOUNT` adds that amount to each cell on the diagonal. `--trace` prints each operation, and each tile that's read, saved or dropped. |
+| `status MATRIX` | Says whether the file is factored, impossible or unfinished. It reads a factored or impossible file through, to check it for damage. |
+| `export MATRIX` | Prints the factor as CSV. |
+| `multiply MATRIX CSV` | Prints the factor times each vector. `--memory SIZE` sets the allowance (64M), for the vectors as well as the tiles. |
+| `solve MATRIX CSV` | Prints, for each vector b, the x for which the table that was factored, times x, gives b. Its `--memory` is that of `multiply`. |
 
 A vector's answer has the same digits whatever the tile size, the allowance, the cores and the other
 vectors. As many vectors as fit in the allowance share a reading of the file (two for `solve`), so
@@ -58,44 +93,21 @@ answers may wait for more input. A vector is bad if it has the wrong width, if a
 number, or if its answer, or a sum on the way to it, overflows. The run then names it and stops,
 having printed every answer before it.
 
-A row is impossible when its pivot, as computed, isn't above zero. There's no tolerance, so a
-singular table, such as one that lists a variable twice, may get either answer.
+| Exit code | What it means |
+|-|-|
+| 0 | The command succeeded. |
+| 1 | The table has no factor. |
+| 2 | An option, an amount, a table or a vector was refused, or the factor is unfinished, or it's too nearly singular to solve with. |
+| 3 | A file is missing or busy, or can't be read or written. |
+| 4 | The matrix file is damaged. |
+| 101 | A message or a trace couldn't be printed, or the program found a fault of its own. |
 
-A row of the factor is *nearly singular* if any of its cells, ignoring sign, is more than a million
-times its diagonal cell. `solve` then prints no answer, names the first such row and exits with 2.
-Import the table again, and factor it with `--ridge`. The other commands take such a factor as it
-is. **A singular table can occasionally pass this rule,** and its solutions then mean nothing.
+A file is *damaged* if a tile fails its checksum, or if a run finds that the file has changed under
+it. So is one that holds a tile from another table, as after a copy that was interrupted or that
+landed on a run, and one that holds work done with two amounts. A file with another matrix file
+joined to its end, as by `cat a b`, is damaged too, and every command leaves it as it is.
 
-The amount for `--ridge` is written as a cell is, and must be finite, and zero or more. The results
-have the same digits as if the sums had been imported, and a row whose sum overflows is impossible.
-**Give it on every run,** since no `--ridge` means `--ridge 0`. Once a run has saved any work, the
-file keeps to that run's amount. `factor` refuses any other with exit code 2, and names the one to
-give. So a file that's been found impossible can't be tried again with more: that takes a new
-import, or a copy from before the run. The other commands need no amount.
-
-A CSV needs no final newline, so one that's cut off inside its very last number can't be detected.
-
-A file that holds a tile from another table is damaged, as after a copy that was interrupted or that
-landed on a run. So is one that a run finds changed under it. Each tile carries a 64-bit hash of its
-table, so two tables pass for one about once in 2^64 pairs (18 billion billion). A tile that's only
-partly another's passes its 32-bit checksum about once in four billion times. A file that holds work
-done with two amounts is damaged too.
-
-A file with another matrix file joined to its end, as by `cat a b`, is damaged, and every command
-leaves it as it is. The other file is known by its header, which is its first 4,096 bytes. **Added
-bytes that have no intact header can't be told from a write that a crash tore,** so `factor` cuts
-them off, and the other commands ignore them. That also goes for a header that one of the table's
-own tiles spells out, byte for byte and in the same place. If bytes are added during a run, it stops
-before it would cut them off, unless they land just as it writes or cuts its undo log.
-
-If the file is removed or replaced (as by `rm` or `mv`) while `factor` runs, the work is lost. It
-says so, exits with 3 and leaves the new file untouched. A file that's only moved, or that has
-another link, is still factored.
-
-Files from before tiles had that hash, which begin with `CHOLESK1`, still work with every
-command. A mixture of two of those can't be detected, so import their tables again if you still have
-them. `multiply` and `solve` do notice one that comes about while they run.
-
+### How long it takes
 On four cores, a table of 20,000 rows (a file of 1.7 GB, which the system had room to cache) took
 about 70 seconds to factor with the default 64M. Small tiles are slower: those of 32 rows take
 about three times as long, and those of 16 about ten times.
@@ -103,13 +115,59 @@ about three times as long, and those of 16 about ten times.
 With 10,000 rows and the defaults, 618 vectors fit at once. On a machine that took 21 seconds to
 factor such a table, 1,000 vectors took 7 to multiply and 13 to solve, in 58 MB.
 
+## Limits
+**Tables and answers**
+- A table has at most 16,777,216 rows.
+- A file that's been found impossible can't be tried again with a larger amount. That takes a new
+  import, or a copy from before the run.
+- A row is impossible when its pivot (the number whose square root goes on the diagonal), as
+  computed, isn't above zero. There's no tolerance, so a singular table may be called either
+  factored or impossible. A row is also impossible if adding the amount overflows.
+- **A singular table can occasionally pass the test for nearly singular rows,** and its solutions
+  then mean nothing.
+- A CSV needs no final newline, so one that's cut off inside its very last number can't be detected.
+
+**Memory and disk**
+- The program itself takes about 3 MB, on top of the allowance. `import`, `status` and `export` have
+  no allowance, and need room for a few rows, a tile and a little for each other tile.
+- While `factor` runs, the file grows by at most 64 tiles, and at most an eighth. But it may always
+  grow by one tile, so a file that's a single tile doubles in size while it's saved.
+- A tile takes whole pages of 4,096 bytes, so very small tiles waste disk.
+
+**Damage**
+- A damaged tile can't be repaired. The table has to be imported again.
+- The checksums have 32 bits, so random damage, or a tile that's only partly another table's, passes
+  for intact about once in four billion times. Each tile carries a 64-bit hash of its table, so two
+  tables pass for one about once in 2^64 pairs (18 billion billion).
+- A joined file is known by its header, which is its first 4,096 bytes. **Added bytes that have no
+  intact header can't be told from a write that a crash tore,** so `factor` cuts them off, and the
+  other commands ignore them. That also goes for a header that one of the table's own tiles spells
+  out, byte for byte and in the same place.
+- If bytes are added during a run, it stops before it would cut them off, unless they land just as
+  it writes or cuts its undo log (see "How it works").
+- If another file is copied over the one that's being factored, a write that the run had already
+  begun can still spoil the new copy. If that's a copy of the same table with another amount, the
+  run or its recovery may go on writing to it for a while. Either leaves it damaged.
+- If the file is removed or replaced (as by `rm` or `mv`) while `factor` runs, the work is lost. It
+  says so, exits with 3 and leaves the new file untouched. A file that's only moved, or that has
+  another link, is still factored.
+
+**Older files and versions**
+- Files in the *first format*, which begin with `CHOLESK1`, work with every command, but their tiles
+  carry no hash of their table. A mixture of two of them can't be detected, so import their tables
+  again if you still have them. `multiply` and `solve` do notice one that comes about while they
+  run. Versions that wrote that format refuse newer files.
+- Versions from before `--ridge` call a file damaged if it has an amount above 0. **Their `factor`
+  also cuts off the undo log of an interrupted run that has such an amount.** If a tile was half
+  written, it's then lost, and the table has to be imported again.
+
 ## How it works
-The file holds the tiles on and below the diagonal, each with a checksum, its table's id and a stamp
-that says how many updates it has had (src/layout.stet). The engine (src/engine.stet) keeps running
-the ready operation that needs the fewest reads (src/schedule.stet and src/ranking.stet) on the
-tiles in memory (src/cache.stet). It writes tiles back in batches, after copying their old contents
-to an undo log at the end of the file (src/undo_log.stet). That log takes at most 64 tiles, and at
-most an eighth of them, or else one.
+The file holds the tiles on and below the diagonal, each with a checksum, its table's id and a
+*stamp* that says how many updates it has had (src/layout.stet). The engine (src/engine.stet) keeps
+running the ready operation that needs the fewest reads (src/schedule.stet and src/ranking.stet) on
+the tiles in memory (src/cache.stet). It writes tiles back in batches, after copying their old
+contents to an *undo log* at the end of the file (src/undo_log.stet). Once a file has been imported,
+it's only reached through src/store.stet, which has a part for each of its jobs.
 
 The `--ridge` amount is added in each diagonal tile's first operation (src/blocks.stet). Every tile
 that's been worked on is saved with the amount beside its stamp.
@@ -118,7 +176,16 @@ that's been worked on is saved with the amount beside its stamp.
 tiles go by (src/sweeps.stet), and only then print them (src/answers.stet). Every batch reuses the
 same memory (src/batches.stet).
 
+Tests of the whole command share the helpers in src/commands.tests and src/disturbances.tests, and
+the scripts in test/ and slow/ share test/tables.py. To check everything but slow/, run
+`stet prove --thorough` and then `stet test --thorough --scripts`.
+
 ## What's proved
+The compiler proves the statements in this section for every input. In short, each tile gets its
+updates once and in order, no tile is overwritten before its old contents have been synced to the
+undo log, and no answer is given from a tile that wasn't checked. That the arithmetic is right, and
+that recovery as a whole gives the same bytes, are only tested.
+
 A tile is saved as a *record*: its numbers, and a *label* with its place, its stamp, its table's id
 and any `--ridge` amount. A record is *intact* if its checksums match, it has the id that the file's
 header had when it was opened, and any work on it is labeled with the run's amount. A *rollback*
@@ -152,8 +219,7 @@ undoes an interrupted batch of writes, from the undo log.
 - The tiles that `factor` holds, plus an estimate for everything else, fit in `--memory`. So do a
   tile and a batch of vectors in `multiply` and `solve`, by a similar estimate. The memory that the
   process really takes isn't proved.
-- The undo log holds at most 64 tiles, and at most an eighth of the file's. But it may always hold
-  one, so a file that's a single tile doubles in size while it's saved.
+- The undo log holds at most 64 tiles, and at most an eighth of the file's, or else just one.
 - No two tiles share a byte of the file, and a header reads back as it was written.
 
 **Answers**
@@ -200,7 +266,7 @@ undoes an interrupted batch of writes, from the undo log.
 - The proofs about resuming and opening suppose that no program which ignores the lock changes the
   file meanwhile.
 - Those about numbers say that the same arithmetic is done, and not that it's right.
-- The checksums have 32 bits, so random damage passes for intact once in four billion times.
+- They take a record whose checksums match for intact. "Limits" says how rarely that's wrong.
 
 ## What's checked as it runs
 - Each operation tests the stamps on its own tiles, so it can't be applied twice or out of turn.
@@ -208,28 +274,35 @@ undoes an interrupted batch of writes, from the undo log.
   and tests both readings. A stamp that's read alone is tested against a checksum of its own.
 
 ## What's only tested
-- The arithmetic. The factor equals a plain textbook version's bit for bit, for each tile size and
-  allowance tried, and times its mirror image gives the matrix.
-- The answers of `multiply` and `solve`. They equal a textbook version's digit for digit, for each
-  tile size, allowance, number of cores and batch tried, and agree with formulas to within rounding.
-- Reading vectors and numbers of any length, naming the first bad vector, and printing whole lines
-  in order, also when the file is harmed during the run.
-- How often those two commands read the file. Their speed was measured by hand.
-- Finding the first impossible row, also in singular tables and ones that overflow.
-- Finding the first nearly singular row, and that `solve` then prints nothing.
-- That `--ridge` gives the digits of a table that was imported with the sums, also after kills and
-  power cuts, and that no amount, or 0, gives the same bytes as before there was the option.
-- Recovery as a whole. The bytes are the same after simulated kills, power cuts, torn or garbled
-  writes, full disks and failed syncs, also during a recovery, and after real kills of the built
-  program.
-- That a flipped bit, in a file that's in any state, gives the right factor or an error.
-- That different tables get different ids, and the same table the same one.
-- That a copy over a running command gives one table's answer or exit code 4, and never a crash.
-- That a file isn't cut off if it's joined during a run, or to one that was cut short.
-- That a file that's removed, replaced or moved during a run gets the right answer.
-- That files in the first format resume to the same bytes as before, and that pipes are refused.
-- Reading the options, importing, putting the lines of an export together, and several commands at
-  once.
-- That an operation takes about as long among many tiles as among few, whatever the allowance.
-- That the estimate keeps the process within the allowance, plus about 3 MB for the program itself.
-  That was measured by hand, for `multiply` and `solve` with slow/memory.py.
+**Numbers**
+- The factor equals a plain textbook version's bit for bit, for each tile size and allowance tried,
+  and times its mirror image gives the matrix.
+- The answers of `multiply` and `solve` equal a textbook version's digit for digit, for each tile
+  size, allowance, number of cores and batch tried, and agree with formulas to within rounding.
+- The first impossible row is found, also in singular tables and ones that overflow.
+- The first nearly singular row is found, and `solve` then prints nothing.
+- `--ridge` gives the digits of a table that was imported with the sums, also after kills and power
+  cuts. No amount, or 0, gives the same bytes as before there was the option.
+
+**Crashes and damage**
+- The bytes are the same after simulated kills, power cuts, torn or garbled writes, full disks and
+  failed syncs, also during a recovery, and after real kills of the built program.
+- A flipped bit, in a file that's in any state, gives the right factor or an error.
+- Different tables get different ids, and the same table gets the same one.
+- A copy over a running command gives one table's answer or exit code 4, and never a crash.
+- A file isn't cut off if it's joined during a run, or to one that was cut short.
+- A file that's removed, replaced or moved during a run gets the right answer.
+- Files in the first format resume to the same bytes as before.
+
+**Input and output**
+- Options are read, tables are imported and the lines of an export are put together as described
+  above. Several commands can run at once, and a pipe is refused as a matrix file.
+- Vectors and numbers of any length are read, the first bad vector is named, and whole lines are
+  printed in order, also when the file is harmed during the run.
+
+**Time and memory**
+- `multiply` and `solve` read the file only a few times for many vectors. Their speed was measured
+  by hand.
+- An operation takes about as long among many tiles as among few, whatever the allowance.
+- The estimate keeps the process within the allowance, plus about 3 MB for the program itself. That
+  was measured by hand, for `multiply` and `solve` with slow/memory.py.
