@@ -55,8 +55,7 @@ const spare_bytes_per_vector = 128
 // bytes. Runs use little of that (slow/memory.py measures them). It's kept because users see these
 // figures, in how many vectors share a reading and in the least --memory that's accepted.
 fn bytes_per_vector(shape: Shape) -> Int {
-  bytes = shape.rows * layout.number_size + 2 * layout.line_size(shape)
-  bytes + bytes / 4 + spare_bytes_per_vector
+  (shape.rows + 2 * shape.side) * layout.number_size * 5 / 4 + spare_bytes_per_vector
 }
 
 // Returns the memory that it takes to multiply or solve this many vectors at once.
