@@ -3,7 +3,7 @@
 pub fn is_blank(cell: [u8]) -> Bool { cell.trim().is_empty() }
 
 // Spaces around the number don't matter. NaN, infinity and whatever rounds to infinity are refused.
-pub fn number_in(cell: [u8]) -> F64? {
+pub inline fn number_in(cell: [u8]) -> F64? {
   claim if result is some(number) { number.is_finite() }
 
   number = try cell.trim().to_float()

@@ -65,6 +65,7 @@ fn width_of(line: [u8]) -> Int { line.count(byte => byte == ',') + 1 }
 // Returns the line's first `count` numbers.
 fn parse_numbers(line: [u8], row: Size, count: Size) -> List<F64> {
   var numbers = List<F64>()
+  numbers.reserve(count)
   for cell in line.split(',') {
     if numbers.size == count { break }
     number = cells.number_in(cell) else fail BadTable.not_a_number(row + 1, numbers.size + 1)
