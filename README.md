@@ -181,10 +181,10 @@ the scripts in test/ and slow/ share test/tables.py. To check everything but slo
 `stet prove --thorough` and then `stet test --thorough --scripts`.
 
 ## What's proved
-The compiler proves the statements in this section for every input. In short, each tile gets its
-updates once and in order, no tile is overwritten before its old contents have been synced to the
-undo log, and no answer is given from a tile that wasn't checked. That the arithmetic is right, and
-that recovery as a whole gives the same bytes, are only tested.
+The compiler proves the statements in this section for every input. In short, a run gives each tile
+its updates once and in order, no tile is overwritten before its old contents have been synced to
+the undo log, and no answer is given from a tile that wasn't checked. That the arithmetic is right,
+and that recovery as a whole gives the same bytes, are only tested.
 
 A tile is saved as a *record*: its numbers, and a *label* with its place, its stamp, its table's id
 and any `--ridge` amount. A record is *intact* if its checksums match, it has the id that the file's
