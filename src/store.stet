@@ -6,8 +6,8 @@ part stamps, undo_log
 import file_details
 import io
 import ./blocks { Block }
-import ./layout { Header, Label }
 import ./finished_tiles { FinishedTile }
+import ./layout { Header, Label }
 import ./progress { Outcome, Progress, Stamp }
 import ./ridge { Ridge, no_ridge }
 import ./saved
